@@ -1,0 +1,20 @@
+// Helpers for tests that run the real server beside an empty database, on a simulated network.
+import json
+import server/db { Schema }
+import server/scenarios { Reply, TestClient, anonymous, as_user }
+import server/test_db
+import ./database
+import ./main as server
+
+pub fn with_server(scene: fn()) {
+  settings = ["ADMIN_NAME=admin", "ADMIN_PASSWORD=the password of admin"]
+  test_db.run(server.main, database.Migrations.steps, settings: settings, scene)
+}
+
+pub fn credentials(name: Str) -> Text {
+  json.object().put("name", name).put("password", "the password of {name}").finish()
+}
+
+pub fn log_in(name: Str) -> TestClient {
+  as_user(name).with_login(anonymous().post("/login", credentials(name)))
+}
