@@ -1,0 +1,107 @@
+// Throttling tables, and the rules that each one keeps. Nothing here knows of SQL or HTTP.
+must not panic
+
+import ./names { Name }
+
+// A temperature in tenths of a degree Celsius, from absolute zero up.
+pub type Tenths = Int where -2_731 <= it <= 100_000
+pub type Margin = Int where 0 <= it <= 100_000
+pub type Megahertz = Int where 1 <= it <= 1_000_000
+
+// A machine that warms to `trip` is held to `ceiling` until it has cooled to `release`.
+pub data Step { name: Name, trip: Tenths, release: Tenths, ceiling: Megahertz }
+
+// The steps go from coolest to hottest. Only this module can make a Table, so all keep these rules.
+pub type Table { pub readonly margin: Margin, pub readonly steps: List<Step> }
+  claim keeps_rules(@margin, @steps)
+  claim has_unique_names(@steps)
+
+pub spec fn keeps_rules(margin: Int, steps: [Step]) -> Bool {
+  (every step in steps { step.release <= step.trip - margin }) and every hotter in 0..steps.size {
+    every cooler in 0..hotter {
+      steps[cooler].trip < steps[hotter].trip and steps[cooler].ceiling >= steps[hotter].ceiling
+    }
+  }
+}
+
+pub spec fn has_unique_names(steps: [Step]) -> Bool {
+  every later in 0..steps.size {
+    every earlier in 0..later { steps[earlier].name != steps[later].name }
+  }
+}
+
+pub type Problem = repeated_step | release_too_close | trip_out_of_order | ceiling_rises
+
+// Why a table was refused. If two steps disagree, `neighbor` is the other one.
+pub data Fault { problem: Problem, step: Name, neighbor: Name? = none }
+
+pub fn Table.new(margin: Margin, take steps: List<Step>) -> Table {
+  claim succeeds == (has_unique_names(old steps) and keeps_rules(margin, old steps))
+  claim if succeeds { result.margin == margin and result.steps == old steps }
+
+  for at, step in steps {
+    invariant has_unique_names(steps[..at])
+
+    if steps[..at].any(earlier => earlier.name == step.name) {
+      fail Fault { problem: :repeated_step, step: step.name }
+    }
+  }
+
+  match first_breach(margin, steps) {
+    none => Table { margin, steps }
+    some(:release(at)) => fail Fault { problem: :release_too_close, step: steps[at].name }
+    some(:trip(at)) => fail clash(:trip_out_of_order, steps[at], steps[at - 1])
+    some(:ceiling(at)) => fail clash(:ceiling_rises, steps[at], steps[at - 1])
+  }
+}
+
+fn clash(problem: Problem, step: Step, neighbor: Step) -> Fault {
+  Fault { problem, step: step.name, neighbor: neighbor.name }
+}
+
+// A value that breaks a rule, and its step's position. A trip or a ceiling is at odds with that of
+// the step before.
+type Breach = release(Size) | trip(Size) | ceiling(Size)
+
+fn first_breach(margin: Margin, steps: [Step]) -> Breach? {
+  claim (result is none) == keeps_rules(margin, steps)
+  claim match result {
+    none => true
+    some(:release(at)) => at < steps.size and steps[at].release > steps[at].trip - margin
+    some(:trip(at)) => 0 < at < steps.size and steps[at].trip <= steps[at - 1].trip
+    some(:ceiling(at)) => 0 < at < steps.size and steps[at].ceiling > steps[at - 1].ceiling
+  }
+
+  for at, step in steps {
+    invariant keeps_rules(margin, steps[..at])
+
+    if step.trip - step.release < margin { return :release(at) }
+    if at > 0 and step.trip <= steps[at - 1].trip { return :trip(at) }
+    if at > 0 and step.ceiling > steps[at - 1].ceiling { return :ceiling(at) }
+  }
+
+  none
+}
+
+// The harm that the rules are there to prevent. Take any two temperatures. If the cooler one has
+// tripped a step, then the step that's in force at the hotter one allows no higher a clock.
+pub proof fn hotter_is_never_faster(
+  throttling: Table,
+  cool: Int,
+  hot: Int,
+  at_cool: Size,
+  at_hot: Size,
+) {
+  require cool <= hot
+  require is_in_force(throttling, at_cool, cool) and is_in_force(throttling, at_hot, hot)
+
+  claim throttling.steps[at_hot].ceiling <= throttling.steps[at_cool].ceiling
+}
+
+// Whether the step at `at` has the highest trip of those that `temperature` has reached.
+pub spec fn is_in_force(throttling: Table, at: Size, temperature: Int) -> Bool {
+  steps = throttling.steps
+  at < steps.size
+    and steps[at].trip <= temperature
+    and every step in steps { step.trip <= steps[at].trip or step.trip > temperature }
+}
