@@ -30,7 +30,12 @@ pub spec fn has_unique_names(steps: [Step]) -> Bool {
   }
 }
 
-pub type Problem = repeated_step | release_too_close | trip_out_of_order | ceiling_rises
+pub type Problem =
+  | repeated_step
+  | unknown_step
+  | release_too_close
+  | trip_out_of_order
+  | ceiling_rises
 
 // Why a table was refused. If two steps disagree, `neighbor` is the other one.
 pub data Fault { problem: Problem, step: Name, neighbor: Name? = none }
@@ -104,4 +109,117 @@ pub spec fn is_in_force(throttling: Table, at: Size, temperature: Int) -> Bool {
   at < steps.size
     and steps[at].trip <= temperature
     and every step in steps { step.trip <= steps[at].trip or step.trip > temperature }
+}
+
+// ## Overrides
+
+// What a site changes in one step. A value that's none stays as the base table has it.
+pub data Change { trip: Tenths? = none, release: Tenths? = none, ceiling: Megahertz? = none }
+
+// A site's changes to one table, by the names of their steps.
+pub type Override = Map<Name, Change>
+
+// Returns the table that a site's machines use. Fails with a Fault about a step that the override
+// names.
+pub fn merge(base: Table, override: Override) -> Table {
+  // It's refused only if it has to be.
+  claim succeeds == fits(base, override)
+  claim if succeeds {
+    result.margin == base.margin and result.steps == overlaid(base, override)
+  }
+
+  // It changes only the steps that it names, and adds, drops and reorders none.
+  claim if succeeds {
+    result.steps.size == base.steps.size and every at, step in base.steps {
+      result.steps[at].name == step.name and (override.has(step.name) or result.steps[at] == step)
+    }
+  }
+
+  claim if fails Fault(fault) {
+    override.has(fault.step) and is_true_of(fault, base, override)
+  }
+
+  for name, _ in override {
+    if not base.steps.any(step => step.name == name) {
+      fail Fault { problem: :unknown_step, step: name }
+    }
+  }
+
+  steps = base.steps.map(step => step.changed_by(override.get(step.name) else Change {}))
+
+  // The base table keeps the rules, so if two steps disagree, at least one of them was changed.
+  match first_breach(base.margin, steps) {
+    none => Table { margin: base.margin, steps }
+    some(:release(at)) => fail Fault { problem: :release_too_close, step: steps[at].name }
+    some(:trip(at)) => {
+      (culprit, other) = if steps[at].trip < base.steps[at].trip {
+        (at, at - 1)
+      } else {
+        (at - 1, at)
+      }
+
+      fail clash(:trip_out_of_order, steps[culprit], steps[other])
+    }
+    some(:ceiling(at)) => {
+      (culprit, other) = if steps[at].ceiling > base.steps[at].ceiling {
+        (at, at - 1)
+      } else {
+        (at - 1, at)
+      }
+
+      fail clash(:ceiling_rises, steps[culprit], steps[other])
+    }
+  }
+}
+
+fn Step.changed_by(self, change: Change) -> Step {
+  Step {
+    name: @name,
+    trip: change.trip else @trip,
+    release: change.release else @release,
+    ceiling: change.ceiling else @ceiling,
+  }
+}
+
+// What follows says what `merge` has to do, and shares no code with it.
+
+pub spec fn fits(base: Table, override: Override) -> Bool {
+  (every name, _ in override {
+    any step in base.steps { step.name == name }
+  }) and keeps_rules(base.margin, overlaid(base, override))
+}
+
+pub spec fn overlaid(base: Table, override: Override) -> [Step] {
+  base.steps.map(step => match override.get(step.name) {
+    none => step
+    some(change) => Step {
+      name: step.name,
+      trip: if change.trip is some(trip) { trip } else { step.trip },
+      release: if change.release is some(release) { release } else { step.release },
+      ceiling: if change.ceiling is some(ceiling) { ceiling } else { step.ceiling },
+    }
+  })
+}
+
+// Whether the steps that the fault names would really have that problem.
+pub spec fn is_true_of(fault: Fault, base: Table, override: Override) -> Bool {
+  steps = overlaid(base, override)
+  match fault.problem {
+    :repeated_step => false
+    :unknown_step => every step in steps { step.name != fault.step }
+    :release_too_close => any step in steps {
+      step.name == fault.step and step.release > step.trip - base.margin
+    }
+    :trip_out_of_order => any at in 1..steps.size {
+      names_both(fault, steps[at - 1], steps[at]) and steps[at].trip <= steps[at - 1].trip
+    }
+    :ceiling_rises => any at in 1..steps.size {
+      names_both(fault, steps[at - 1], steps[at]) and steps[at].ceiling > steps[at - 1].ceiling
+    }
+  }
+}
+
+pub spec fn names_both(fault: Fault, one: Step, other: Step) -> Bool {
+  (fault.step == one.name and fault.neighbor == some(other.name))
+    or (fault.step == other.name and fault.neighbor == some(one.name))
 }
