@@ -14,6 +14,8 @@ pub fn sign_in(request: http.SignInRequest) -> auth.SignIn<Text> {
   members_sql.identify_caller(request, accounts)
 }
 
+pub fn users(_: Staff<Text>) -> sql.Rows<members_sql.MemberName> { members_sql.member_names() }
+
 // ## Models
 
 pub type Models {}

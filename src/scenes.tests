@@ -18,3 +18,9 @@ pub fn credentials(name: Str) -> Text {
 pub fn log_in(name: Str) -> TestClient {
   as_user(name).with_login(anonymous().post("/login", credentials(name)))
 }
+
+// Has the admin add someone, and returns them logged in.
+pub fn add_user(admin: TestClient, name: Str) -> TestClient {
+  expect admin.post("/users", credentials(name)).status() == 201
+  log_in(name)
+}

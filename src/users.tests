@@ -1,0 +1,40 @@
+import server/scenarios { anonymous, as_user }
+import ./scenes { credentials, with_server }
+
+with scenarios
+
+test "only the admin adds, lists and removes users" {
+  with_server(() => {
+    admin = scenes.log_in("admin")
+    ann = scenes.add_user(admin, "ann")
+    expect admin.post("/users", credentials("ann")).status() == 409
+    expect admin.get("/users").text_at("items.1.name") == "ann"
+
+    expect ann.post("/users", credentials("bo")).status() == 403
+    expect ann.get("/users").status() == 403
+    expect ann.delete("/users/admin").status() == 403
+    expect admin.delete("/users/admin").status() == 409
+
+    expect admin.delete("/users/ann").status() == 204
+    expect admin.delete("/users/ann").status() == 404
+    expect ann.get("/users").status() == 401
+    expect anonymous().post("/login", credentials("ann")).status() == 401
+  })
+}
+
+test "a new password ends the old sessions, and logging out ends the new one" {
+  with_server(() => {
+    before = scenes.log_in("admin")
+    expect before.post("/password", `{"old_password":"a guess","password":"another long one"}`)
+        .status()
+      == 403
+
+    change = `{"old_password":"the password of admin","password":"another long one"}`
+    after = as_user("admin").with_login(before.post("/password", change))
+    expect before.get("/users").status() == 401 and after.get("/users").status() == 200
+    expect anonymous().post("/login", credentials("admin")).status() == 401
+
+    expect after.post("/logout", "").status() == 204
+    expect after.get("/users").status() == 401
+  })
+}
