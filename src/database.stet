@@ -18,5 +18,26 @@ pub Migrations is db.Schema {
     session_sql.create_table,
     idempotency_sql.create_table,
     db.step("create_model", "create table model (name text primary key)"),
+    db.step(
+      "create_model_owner",
+      """
+        create table model_owner (
+          model text not null references model,
+          member_id text not null references st_member on delete cascade,
+          primary key (model, member_id));
+        create index model_owner_by_member on model_owner (member_id)
+        """,
+    ),
+    db.step(
+      "create_site",
+      """
+        create table site (name text primary key);
+        create table site_operator (
+          site text not null references site,
+          member_id text not null references st_member on delete cascade,
+          primary key (site, member_id));
+        create index site_operator_by_member on site_operator (member_id, site)
+        """,
+    ),
   ]
 }

@@ -24,3 +24,19 @@ pub fn add_user(admin: TestClient, name: Str) -> TestClient {
   expect admin.post("/users", credentials(name)).status() == 201
   log_in(name)
 }
+
+// Adds the model, and returns a new user who owns it.
+pub fn add_owner(admin: TestClient, name: Str, model: Str) -> TestClient {
+  owner = add_user(admin, name)
+  expect admin.put("/models/{model}", "").status() == 204
+  expect admin.put("/models/{model}/owners/{name}", "").status() == 204
+  owner
+}
+
+// Adds the site, and returns a new user who manages it.
+pub fn add_operator(admin: TestClient, name: Str, site: Str) -> TestClient {
+  operator = add_user(admin, name)
+  expect admin.put("/sites/{site}", "").status() == 204
+  expect admin.put("/sites/{site}/operators/{name}", "").status() == 204
+  operator
+}

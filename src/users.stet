@@ -62,17 +62,17 @@ fn add_user(_: Staff<Text>, edit tx: Tx, new: HashedUser) -> Response {
 
 data User is Json, Row { id: Text, name: Text }
 
-fn list_users(admin: Staff<Text>, edit tx: Tx, paging: owned.Wanted<100>) -> Page<User> {
-  tx.page<User>(access.users(admin), "name", paging.page())
+fn list_users(_: Staff<Text>, edit tx: Tx, paging: owned.Wanted<100>) -> Page<User> {
+  tx.page<User>(access.users(), "name", paging.page())
 }
 
 fn remove_user(admin: Staff<Text>, edit tx: Tx, user: Str) {
-  id = id_of(edit tx, admin, user)
+  id = id_of(edit tx, user)
   if id == admin.id { fail error.conflict("The admin can't remove themselves.") }
   members.remove_account(edit tx, id, members.as_staff(admin), accounts)
 }
 
 // Fails with 404 if nobody has that name.
-pub fn id_of(edit tx: Tx, admin: Staff<Text>, name: Str) -> Text {
-  error.found(tx.one<Text>("select id from {access.users(admin)} where name = {name}"))
+pub fn id_of(edit tx: Tx, name: Str) -> Text {
+  error.found(tx.one<Text>("select id from {access.users()} where name = {name}"))
 }
