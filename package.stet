@@ -7,4 +7,5 @@ limits src/main.stet
 
   // One file says which rows a statement can reach. Plain SQL can reach any (stet doc POSTGRES).
   only src/access may use server/tables
-  nobody may use db.unchecked
+  // A group's key can name any rows, so one file makes those, for callers that src/access admits.
+  only src/registry may use db.unchecked

@@ -1,12 +1,16 @@
 // Who is calling, and which rows they may reach. A statement can only take a table from one of
 // these functions, so a handler can't forget a rule.
 
+import error
 import sql
 import server/auth
+import server/db { Tx }
 import server/http { MaybeStaff, Staff }
 import server/members_sql
 import server/tables
+import server/verbs
 import ./database { accounts }
+import ./names { Name }
 
 pub const admin_role = 1
 
@@ -22,7 +26,7 @@ pub type Person = MaybeStaff<Text>
 pub fn users() -> sql.Rows<members_sql.MemberName> { members_sql.member_names() }
 
 // ## Models
-// Everyone sees every model.
+// Everyone sees every model and its base table.
 
 pub type Models {}
 Models is tables.Shared { name = "model" }
@@ -38,6 +42,34 @@ pub fn models_for_admin(_: Staff<Text>) -> sql.Writable<Models, sql.Everyone> { 
 
 pub fn owners_for_admin(_: Staff<Text>) -> sql.Writable<ModelOwners, sql.Everyone> {
   ModelOwners.rows()
+}
+
+pub type BaseTables {}
+BaseTables is tables.Shared { name = "base_table" }
+
+pub type BaseSteps {}
+BaseSteps is tables.Shared { name = "base_step" }
+
+pub fn base_tables() -> sql.Rows<BaseTables> { BaseTables.rows().read_only() }
+
+pub fn base_steps() -> sql.Rows<BaseSteps> { BaseSteps.rows().read_only() }
+
+// Someone who owns the model in the path.
+pub check Owner { pub readonly person: Person, pub readonly model: Name }
+
+pub data OfModel { model: Name }
+
+pub Owner is verbs.Caller<Text> {
+  checks = ["owns the model"]
+  fn admit(take by: Person, given: OfModel, edit tx: Tx) -> Owner {
+    model = error.found(tx.one<Name>("select name from {models()} where name = {given.model}"))
+    is_owner = by.staff is not none
+      or tx.one<Int>(
+        "select 1 from {owners()} where model = {model} and member_id = {by.caller.id}"
+      ) is not none
+    if not is_owner { fail error.forbidden("Only the model's owners may do that.") }
+    Owner { person: by, model }
+  }
 }
 
 // ## Sites

@@ -1,5 +1,6 @@
 // The tables, and how accounts are kept.
 import server/db
+import server/db_group
 import server/idempotency_sql
 import server/members_sql
 import server/session_sql
@@ -37,6 +38,21 @@ pub Migrations is db.Schema {
           member_id text not null references st_member on delete cascade,
           primary key (site, member_id));
         create index site_operator_by_member on site_operator (member_id, site)
+        """,
+    ),
+    db_group.create_table,
+    // Trips strictly increase, so they give the steps' order.
+    db.step(
+      "create_base_table",
+      """
+        create table base_table (model text primary key references model, margin integer not null);
+        create table base_step (
+          model text not null references base_table,
+          name text not null,
+          trip integer not null,
+          release integer not null,
+          ceiling integer not null,
+          primary key (model, name))
         """,
     ),
   ]

@@ -12,6 +12,7 @@ import server/session_sql
 import ./access
 import ./database
 import ./fleet
+import ./table_routes
 import ./users
 
 fn add_routes(edit router: http.Router<Text>) {
@@ -20,6 +21,7 @@ fn add_routes(edit router: http.Router<Text>) {
 
   users.add_routes(edit router)
   fleet.add_routes(edit router)
+  table_routes.add_routes(edit router)
   router.health("/healthz", () => true)
 }
 

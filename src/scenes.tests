@@ -5,6 +5,7 @@ import server/scenarios { Reply, TestClient, anonymous, as_user }
 import server/test_db
 import ./database
 import ./main as server
+import ./throttle { Step }
 
 pub fn with_server(scene: fn()) {
   settings = ["ADMIN_NAME=admin", "ADMIN_PASSWORD=the password of admin"]
@@ -40,3 +41,16 @@ pub fn add_operator(admin: TestClient, name: Str, site: Str) -> TestClient {
   expect admin.put("/sites/{site}/operators/{name}", "").status() == 204
   operator
 }
+
+pub const warm = Step { name: "warm", trip: 700, release: 650, ceiling: 3000 }
+pub const hot = Step { name: "hot", trip: 850, release: 800, ceiling: 2000 }
+pub const critical = Step { name: "critical", trip: 950, release: 900, ceiling: 800 }
+
+pub fn publish(owner: TestClient, model: Str, steps: List<Step>, margin: Int = 50) -> Reply {
+  owner.put(
+    "/models/{model}/table",
+    json.object().put("margin", margin).put("steps", steps).finish(),
+  )
+}
+
+pub fn steps_in(reply: Reply) -> List<Step> { json.decode<List<Step>>(reply.json_at("steps")) }

@@ -1,6 +1,8 @@
-// Throttling tables, and the rules that each one keeps. Nothing here knows of SQL or HTTP.
+// Throttling tables, and the rules that each one keeps. Nothing here reads or saves anything.
 must not panic
 
+import json { Json }
+import sql { Row }
 import ./names { Name }
 
 // A temperature in tenths of a degree Celsius, from absolute zero up.
@@ -9,7 +11,7 @@ pub type Margin = Int where 0 <= it <= 100_000
 pub type Megahertz = Int where 1 <= it <= 1_000_000
 
 // A machine that warms to `trip` is held to `ceiling` until it has cooled to `release`.
-pub data Step { name: Name, trip: Tenths, release: Tenths, ceiling: Megahertz }
+pub data Step is Json, Row { name: Name, trip: Tenths, release: Tenths, ceiling: Megahertz }
 
 // The steps go from coolest to hottest. Only this module can make a Table, so all keep these rules.
 pub type Table { pub readonly margin: Margin, pub readonly steps: List<Step> }

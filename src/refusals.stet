@@ -1,0 +1,37 @@
+// Words the refusal of a table, and turns it into a response.
+import error
+import json
+import server/http
+import ./throttle { Fault, Problem }
+
+table explain(problem: Problem) -> Literal {
+  :repeated_step     => `There is more than one step named {step}.`
+  :unknown_step      => `The base table has no step named {step}.`
+  :release_too_close => `Step {step} would release less than the margin below its trip.`
+  :trip_out_of_order => `Trips would not strictly increase between steps {step} and {neighbor}.`
+  :ceiling_rises     => `The ceiling would rise with temperature between steps {step} and {neighbor}.`
+}
+
+// The 422 for a table that breaks a rule.
+pub fn of_fault(fault: Fault) -> error.Error {
+  refusal = error.new(422, code: "{fault.problem}")
+  error.with_sentence(refusal, explain(fault.problem), names_in(fault))
+}
+
+fn names_in(fault: Fault) -> List<(Text, Text)> {
+  var names: List<(Text, Text)> = [("step", fault.step)]
+  if fault.neighbor is some(neighbor) { names.push(("neighbor", neighbor)) }
+  names
+}
+
+// Like the library's `json_errors`, but each name in a refusal also gets a field of its own.
+pub fn respond(request: http.Request, failure: error.Error) -> http.Response {
+  (sentence, names) = failure.sentence() else return http.json_errors(request, failure)
+  var message = copy sentence, body = json.object().put("code", failure.code)
+  for (placeholder, name) in names {
+    message = message.replace("\{{placeholder}}", json.quote(name))
+    body = body.put(placeholder, name)
+  }
+
+  http.json(failure.status, body.put("error", message).finish())
+}

@@ -1,0 +1,68 @@
+import server/scenarios { kill, start }
+import ./scenes { add_owner, add_user, critical, hot, log_in, steps_in, warm, with_server }
+
+with scenarios
+
+test "a published table replaces the last one whole, and outlasts a restart" {
+  with_server(() => {
+    admin = log_in("admin")
+    (mo, ann) = (add_owner(admin, "mo", "x1"), add_user(admin, "ann"))
+    expect ann.get("/models/x1/table").status() == 404
+    expect steps_in(scenes.publish(mo, "x1", [warm, hot])) == [warm, hot]
+
+    cooler = Step { ..hot, trip: -100, release: -130 }
+    expect scenes.publish(mo, "x1", [cooler, critical], margin: 30).status() == 200
+    kill()
+    start([])
+    shown = ann.get("/models/x1/table")
+    expect steps_in(shown) == [cooler, critical] and shown.int_at("margin") == 30
+  })
+}
+
+test "only a model's owners and the admin publish its table" {
+  with_server(() => {
+    admin = log_in("admin")
+    (mo, other) = (add_owner(admin, "mo", "x1"), add_owner(admin, "pat", "x2"))
+    expect scenes.publish(other, "x1", [warm]).status() == 403
+    expect scenes.publish(admin, "x3", [warm]).status() == 404
+    expect scenes.publish(admin, "x1", [warm]).status() == 200
+
+    _ = admin.delete("/models/x1/owners/mo")
+    expect scenes.publish(mo, "x1", [hot]).status() == 403
+    expect steps_in(mo.get("/models/x1/table")) == [warm]
+  })
+}
+
+test "a table that breaks a rule is refused, naming the step" {
+  with_server(() => {
+    admin = log_in("admin")
+    mo = add_owner(admin, "mo", "x1")
+    refused = scenes.publish(mo, "x1", [warm, Step { ..hot, ceiling: 3001 }])
+    expect refused.status() == 422 and refused.text_at("code") == "ceiling_rises"
+    expect refused.text_at("step") == "hot" and refused.text_at("neighbor") == "warm"
+    expect refused.text_at("error")
+      == `The ceiling would rise with temperature between steps "hot" and "warm".`
+    expect scenes.publish(mo, "x1", [warm], margin: 51).text_at("code") == "release_too_close"
+    expect scenes.publish(mo, "x1", [hot, warm]).text_at("code") == "trip_out_of_order"
+    expect scenes.publish(mo, "x1", [warm, warm]).text_at("code") == "repeated_step"
+    expect mo.get("/models/x1/table").status() == 404
+  })
+}
+
+test "numbers have to be whole and in range, and a table needs a step" {
+  with_server(() => {
+    mo = add_owner(log_in("admin"), "mo", "x1")
+    expect scenes.publish(mo, "x1", []).status() == 400
+    expect scenes.publish(mo, "x1", [warm], margin: -1).status() == 400
+    for numbers in [
+      `"trip":700.5,"release":650,"ceiling":3000`,
+      `"trip":700,"release":-2732,"ceiling":3000`,
+      `"trip":9223372036854775807,"release":650,"ceiling":3000`,
+      `"trip":700,"release":650,"ceiling":0`,
+      `"trip":700,"release":650`,
+    ] {
+      body = `{"margin":0,"steps":[{"name":"warm",` + numbers + `}]}`
+      expect mo.put("/models/x1/table", body).status() == 400
+    }
+  })
+}
