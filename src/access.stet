@@ -98,3 +98,25 @@ pub fn sites_for_admin(_: Staff<Text>) -> sql.Writable<Sites, sql.Everyone> { Si
 pub fn operators_for_admin(_: Staff<Text>) -> sql.Writable<SiteOperators, sql.Everyone> {
   SiteOperators.rows()
 }
+
+// Someone who manages the site in the path.
+pub check Operator { pub readonly site: Name }
+
+pub data OfSite { site: Name }
+
+pub Operator is verbs.Caller<Text> {
+  checks = ["manages the site"]
+  fn admit(take by: Person, given: OfSite, edit tx: Tx) -> Operator {
+    site = tx.one<Name>("select name from {managed_sites(by)} where name = {given.site}")
+    Operator { site: error.found(site) }
+  }
+}
+
+// ## Overrides
+
+pub type OverrideSteps {}
+OverrideSteps is tables.Shared { name = "override_step" }
+
+pub fn Operator.override_steps(self) -> sql.Rows<OverrideSteps> {
+  OverrideSteps.rows().read_only().where("site = {@site}")
+}

@@ -55,5 +55,27 @@ pub Migrations is db.Schema {
           primary key (model, name))
         """,
     ),
+    // Only what a site changes is stored, so a merged table can't fall behind its base table.
+    db.step(
+      "create_override",
+      """
+        create table override (
+          model text not null references base_table,
+          site text not null references site,
+          primary key (model, site));
+        create index override_by_site on override (site, model);
+        create table override_step (
+          model text not null,
+          site text not null,
+          name text not null,
+          trip integer,
+          release integer,
+          ceiling integer,
+          primary key (model, site, name),
+          foreign key (model, site) references override,
+          foreign key (model, name) references base_step deferrable initially deferred);
+        create index override_step_by_base_step on override_step (model, name)
+        """,
+    ),
   ]
 }

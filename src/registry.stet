@@ -3,9 +3,10 @@ import error
 import sql { Row }
 import server/db { Tx }
 import server/db_group
-import ./access { Owner }
+import ./access { Operator, OverrideSteps, Owner }
 import ./names { Name }
-import ./throttle { Margin, Megahertz, Step, Table, Tenths }
+import ./refusals
+import ./throttle { Change, Margin, Megahertz, Override, Step, Table, Tenths }
 
 // ## Base tables
 
@@ -61,6 +62,81 @@ pub fn base_table(edit tx: Tx, model: Name) -> Table {
     error.found(tx.one<Margin>("select margin from {access.base_tables()} where model = {model}"))
   steps = tx.all<Step>("select * from {access.base_steps()} where model = {model} order by trip")
   Table(margin, steps) catch _ { fail damaged(model) }
+}
+
+// ## Overrides
+
+data Filed is Row {}
+
+// One site's override of one model's table.
+data OverrideRows { filed: Filed? = none, steps: Map<Text, Change> = Map() }
+
+fn OverrideRows.tables(edit self, edit tables: db_group.Tables) {
+  tables.row("override (model, site)", edit @filed)
+  tables.rows_by_text("override_step (model, site, name)", edit @steps)
+
+  // This is the base table's lock, so all the writes to one model take turns.
+  tables.lock_by(["model"])
+}
+
+fn OverrideRows.of(changes: Override) -> OverrideRows {
+  var rows = OverrideRows { filed: Filed {} }
+  for name, change in changes { rows.steps[name] = change }
+  rows
+}
+
+fn OverrideRows.is_valid(self) -> Bool { (@filed is none) == @steps.is_empty() }
+
+data SiteRows { base: BaseRows = BaseRows {}, override: OverrideRows = OverrideRows {} }
+
+// Replaces the site's override, and returns the merged table. Fails with 422 if it doesn't fit the
+// base table, and with 404 if there's none.
+pub fn file_override(edit tx: Tx, operator: Operator, model: Name, override: Override) -> Table {
+  change_site(edit tx, operator, model, rows => {
+    if rows.base.header is none { fail error.not_found() }
+    base = rows.base.to_table() else fail damaged(model)
+    merged = throttle.merge(base, override) catch fault { fail refusals.of_fault(fault) }
+    rows.override = OverrideRows.of(override)
+    merged
+  })
+}
+
+// Puts the site back on the base table. Fails with 404 if it has no override.
+pub fn withdraw_override(edit tx: Tx, operator: Operator, model: Name) {
+  change_site(edit tx, operator, model, rows => {
+    if rows.override.filed is none { fail error.not_found() }
+    rows.override = OverrideRows {}
+  })
+}
+
+fn change_site<T: Owned>(
+  edit tx: Tx,
+  operator: Operator,
+  model: Name,
+  change: pure fn(edit SiteRows) -> T fails error.Error,
+) -> T {
+  (base_key, override_key) = (db_group.key([model]), db_group.key([model, operator.site]))
+  (outcome, _) = db_group.update_several(edit tx, SiteRows {}, (rows, groups) => {
+    groups.add(base_key, edit rows.base, BaseRows.tables, BaseRows.is_valid)
+    groups.add(override_key, edit rows.override, OverrideRows.tables, OverrideRows.is_valid)
+  }, change)
+
+  outcome
+}
+
+data NamedChange is Row { name: Name, change: Change }
+
+// `at_site` has one site's rows. The result is empty if it has no override for the model.
+pub fn override(edit tx: Tx, at_site: sql.Rows<OverrideSteps>, model: Name) -> Override {
+  rows = tx.all<NamedChange>("select * from {at_site} where model = {model} order by name")
+  Map.of(rows, row => (row.name, row.change))
+}
+
+// Returns the table that the site's machines use. Fails with 404 if the model has no base table.
+pub fn merged_table(edit tx: Tx, at_site: sql.Rows<OverrideSteps>, model: Name) -> Table {
+  base = base_table(edit tx, model)
+  changes = override(edit tx, at_site, model)
+  throttle.merge(base, changes) catch _ { fail damaged(model) }
 }
 
 // Only another program's writes can cause this. A machine is better off with no answer than with a

@@ -54,3 +54,21 @@ pub fn publish(owner: TestClient, model: Str, steps: List<Step>, margin: Int = 5
 }
 
 pub fn steps_in(reply: Reply) -> List<Step> { json.decode<List<Step>>(reply.json_at("steps")) }
+
+// `changes` is a JSON object, with a member for each step.
+pub fn override(operator: TestClient, site: Str, model: Str, changes: Str) -> Reply {
+  operator.put("/sites/{site}/overrides/{model}", "\{\"steps\":{changes}}")
+}
+
+// Mo owns the model x1, whose base table is warm, hot and critical. Ann manages Oslo, and Bo Lima.
+pub data Fleet { admin: TestClient, mo: TestClient, ann: TestClient, bo: TestClient }
+
+pub fn set_up_fleet() -> Fleet {
+  admin = log_in("admin")
+  mo = add_owner(admin, "mo", "x1")
+  expect publish(mo, "x1", [warm, hot, critical]).status() == 200
+  (ann, bo) = (add_operator(admin, "ann", "oslo"), add_operator(admin, "bo", "lima"))
+  Fleet { admin, mo, ann, bo }
+}
+
+pub fn with_fleet(scene: fn(Fleet)) { with_server(() => scene(set_up_fleet())) }

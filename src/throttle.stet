@@ -116,7 +116,11 @@ pub spec fn is_in_force(throttling: Table, at: Size, temperature: Int) -> Bool {
 // ## Overrides
 
 // What a site changes in one step. A value that's none stays as the base table has it.
-pub data Change { trip: Tenths? = none, release: Tenths? = none, ceiling: Megahertz? = none }
+pub data Change is Json, Row {
+  trip: Tenths? = none,
+  release: Tenths? = none,
+  ceiling: Megahertz? = none,
+}
 
 // A site's changes to one table, by the names of their steps.
 pub type Override = Map<Name, Change>
