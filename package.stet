@@ -9,3 +9,4 @@ limits src/main.stet
   only src/access may use server/tables
   // A group's key can name any rows, so one file makes those, for callers that src/access admits.
   only src/registry may use db.unchecked
+  only src/registry may use src/access.Owner.steps_at_every_site

@@ -120,3 +120,9 @@ OverrideSteps is tables.Shared { name = "override_step" }
 pub fn Operator.override_steps(self) -> sql.Rows<OverrideSteps> {
   OverrideSteps.rows().read_only().where("site = {@site}")
 }
+
+// Every site's, whoever manages it, since a new base table has to fit them all. The owner mustn't
+// be shown these, so package.stet lets only src/registry call this.
+pub fn Owner.steps_at_every_site(self) -> sql.Rows<OverrideSteps> {
+  OverrideSteps.rows().read_only().where("model = {@model}")
+}

@@ -2,7 +2,7 @@
 import error
 import json
 import server/http
-import ./throttle { Fault, Problem }
+import ./throttle { Fault, Misfit, Problem }
 
 table explain(problem: Problem) -> Literal {
   :repeated_step     => `There is more than one step named {step}.`
@@ -16,6 +16,23 @@ table explain(problem: Problem) -> Literal {
 pub fn of_fault(fault: Fault) -> error.Error {
   refusal = error.new(422, code: "{fault.problem}")
   error.with_sentence(refusal, explain(fault.problem), names_in(fault))
+}
+
+// The 409 for a base table that an override doesn't fit, for someone who manages its site.
+pub fn of_misfit(misfit: Misfit) -> error.Error {
+  error.with_sentence(
+    error.conflict(code: "breaks_override"),
+    `The override at {site} would no longer fit, at step {step}: {problem}.`,
+    names_in(misfit.fault) + [("site", misfit.site), ("problem", misfit.fault.problem.name)],
+  )
+}
+
+// The same for anyone else. It takes nothing, so it can't say which site, which step or how many.
+pub fn of_hidden_misfit() -> error.Error {
+  error.conflict(
+    "An override at a site that you don't manage would no longer fit. The admin can see which.",
+    code: "breaks_override",
+  )
 }
 
 fn names_in(fault: Fault) -> List<(Text, Text)> {

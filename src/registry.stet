@@ -3,10 +3,10 @@ import error
 import sql { Row }
 import server/db { Tx }
 import server/db_group
-import ./access { Operator, OverrideSteps, Owner }
+import ./access { Operator, OverrideSteps, Owner, Person }
 import ./names { Name }
 import ./refusals
-import ./throttle { Change, Margin, Megahertz, Override, Step, Table, Tenths }
+import ./throttle { Change, Margin, Megahertz, Misfit, Override, Step, Table, Tenths }
 
 // ## Base tables
 
@@ -48,12 +48,42 @@ fn BaseRows.to_table(self) -> Table? {
 
 fn BaseRows.is_valid(self) -> Bool { @to_table() is not none }
 
-// Replaces the model's base table.
+// Replaces the model's base table. Fails with 409 if a site's override doesn't fit the new one, and
+// the caller's transaction then has to be rolled back.
 pub fn publish(edit tx: Tx, owner: Owner, base: Table) {
+  claim if succeeds {
+    any overrides_by_site(_, _) returned by_site {
+      every _, override in by_site { throttle.fits(base, override) }
+    }
+  }
+
+  // Saving comes first because it takes the model's lock. Otherwise a steady run of new overrides
+  // could make a long check start again and again.
   key = db_group.key([owner.model])
   _ = db_group.update(edit tx, key, BaseRows {}, BaseRows.tables, BaseRows.is_valid, rows => {
     rows = BaseRows.of(base)
   })
+
+  misfits = throttle.misfits(base, overrides_by_site(edit tx, owner))
+  if not misfits.is_empty() { fail refusal_for(edit tx, owner.person, misfits) }
+}
+
+data SiteChange is Row { site: Name, name: Name, change: Change }
+
+fn overrides_by_site(edit tx: Tx, owner: Owner) -> Map<Name, Override> {
+  var by_site = Map<Name, Override>()
+  for row in tx.all<SiteChange>("select * from {owner.steps_at_every_site()} order by site, name") {
+    by_site.get_or_insert(row.site, Map()).put(row.name, row.change)
+  }
+
+  by_site
+}
+
+// Describes the first misfit that the person may see.
+fn refusal_for(edit tx: Tx, person: Person, misfits: [Misfit]) -> error.Error {
+  managed = Set.of(tx.all<Name>("select name from {access.managed_sites(person)}"))
+  visible = misfits.first_where(misfit => managed.has(misfit.site))
+  refusals.of_misfit(visible else return refusals.of_hidden_misfit())
 }
 
 // Fails with 404 if the model has none.

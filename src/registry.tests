@@ -1,3 +1,4 @@
+import tasks
 import server/scenarios { kill, start }
 import ./scenes {
   Fleet, with_fleet, add_owner, add_user, critical, hot, log_in, steps_in, warm, with_server,
@@ -141,5 +142,69 @@ test "only a site's operators and the admin reach its overrides" {
     }
 
     expect admin.get("/sites/oslo/overrides/x1").int_at("steps.hot.ceiling") == 1500
+  })
+}
+
+test "a new base table shows through wherever an override gave no value" {
+  with_fleet((Fleet { mo, ann, .. }) => {
+    _ = scenes.override(ann, "oslo", "x1", `{"hot":{"ceiling":1500}}`)
+    (new_warm, new_hot) = (Step { ..warm, ceiling: 2800 }, Step { ..hot, trip: 870, ceiling: 1900 })
+    expect scenes.publish(mo, "x1", [new_warm, new_hot]).status() == 200
+    expect steps_in(ann.get("/sites/oslo/tables/x1"))
+      == [new_warm, Step { ..new_hot, ceiling: 1500 }]
+  })
+}
+
+test "a base table that would break an override is refused until that's withdrawn" {
+  with_fleet((Fleet { admin, mo, ann, .. }) => {
+    kept = steps_in(scenes.override(ann, "oslo", "x1", `{"hot":{"trip":750,"release":700}}`))
+    breaking: List<(List<Step>, Int, Str)> = [
+      ([warm, critical], 50, "unknown_step"),
+      ([Step { ..warm, trip: 750 }, hot], 50, "trip_out_of_order"),
+      ([Step { ..hot, release: 700 }], 51, "release_too_close"),
+    ]
+
+    for (steps, margin, problem) in breaking {
+      refused = scenes.publish(admin, "x1", steps, margin)
+      expect refused.status() == 409 and refused.text_at("problem") == problem
+      expect refused.text_at("site") == "oslo" and refused.text_at("step") == "hot"
+    }
+
+    expect steps_in(mo.get("/models/x1/table")) == [warm, hot, critical]
+    expect steps_in(ann.get("/sites/oslo/tables/x1")) == kept
+    _ = ann.delete("/sites/oslo/overrides/x1")
+    expect scenes.publish(mo, "x1", [warm, critical]).status() == 200
+  })
+}
+
+test "an owner is only told about overrides at their own sites" {
+  with_fleet((Fleet { admin, mo, ann, bo }) => {
+    _ = scenes.override(bo, "lima", "x1", `{"hot":{"ceiling":1500}}`)
+    one_hidden = scenes.publish(mo, "x1", [warm])
+    expect one_hidden.status() == 409 and one_hidden.text_at("code") == "breaks_override"
+    expect not one_hidden.body.contains("lima") and not one_hidden.body.contains("hot")
+
+    _ = scenes.override(ann, "oslo", "x1", `{"critical":{"ceiling":700}}`)
+    expect scenes.publish(mo, "x1", [warm]).body == one_hidden.body
+
+    _ = admin.put("/sites/oslo/operators/mo", "")
+    own = scenes.publish(mo, "x1", [warm])
+    expect own.text_at("site") == "oslo" and own.text_at("step") == "critical"
+  })
+}
+
+// Each fits the tables as they were, but together they'd make the ceiling rise. `simulate` tries
+// them in many orders.
+test "of an override and a base table that clash and arrive at once, just one is saved" {
+  with_fleet((Fleet { mo, ann, bo, .. }) => {
+    statuses = simulate(only: [], () => tasks.map_index(3, sender => match sender {
+      0 => scenes.publish(mo, "x1", [Step { ..warm, ceiling: 2200 }, hot, critical]).status()
+      1 => scenes.override(ann, "oslo", "x1", `{"hot":{"ceiling":2500}}`).status()
+      else => scenes.override(bo, "lima", "x1", `{"hot":{"ceiling":2100}}`).status()
+    }))
+
+    expect statuses == [200, 422, 200] or statuses == [409, 200, 200]
+    ceilings = steps_in(ann.get("/sites/oslo/tables/x1")).map(step => step.ceiling)
+    expect ceilings == if statuses[0] == 200 { [2200, 2000, 800] } else { [3000, 2500, 800] }
   })
 }

@@ -187,6 +187,20 @@ fn Step.changed_by(self, change: Change) -> Step {
   }
 }
 
+pub data Misfit { site: Name, fault: Fault }
+
+// Returns the sites whose overrides don't fit a new base table.
+pub fn misfits(base: Table, by_site: Map<Name, Override>) -> List<Misfit> {
+  claim result.is_empty() == every _, override in by_site { fits(base, override) }
+
+  var found = List<Misfit>()
+  for site, override in by_site {
+    _ = merge(base, override) catch fault { found.push(Misfit { site, fault }) }
+  }
+
+  found
+}
+
 // What follows says what `merge` has to do, and shares no code with it.
 
 pub spec fn fits(base: Table, override: Override) -> Bool {
