@@ -3,9 +3,10 @@
 
 import error
 import sql
+import server/api_keys_sql
 import server/auth
 import server/db { Tx }
-import server/http { MaybeStaff, Staff }
+import server/http { MaybeStaff, SignedIn, Staff }
 import server/members_sql
 import server/tables
 import server/verbs
@@ -14,8 +15,10 @@ import ./names { Name }
 
 pub const admin_role = 1
 
+// A bearer token is either an agent's key or a person's session.
 pub fn sign_in(request: http.SignInRequest) -> auth.SignIn<Text> {
-  members_sql.identify_caller(request, accounts)
+  by_key = api_keys_sql.by_api_key(request.bearer(), members_sql.account_of)
+  if by_key is :unknown { members_sql.identify_caller(request, accounts) } else { by_key }
 }
 
 // Anyone who has logged in. If their `staff` is set they're the admin, who owns every model and
@@ -100,7 +103,7 @@ pub fn operators_for_admin(_: Staff<Text>) -> sql.Writable<SiteOperators, sql.Ev
 }
 
 // Someone who manages the site in the path.
-pub check Operator { pub readonly site: Name }
+pub check Operator { pub readonly caller: SignedIn<Text>, pub readonly site: Name }
 
 pub data OfSite { site: Name }
 
@@ -108,8 +111,28 @@ pub Operator is verbs.Caller<Text> {
   checks = ["manages the site"]
   fn admit(take by: Person, given: OfSite, edit tx: Tx) -> Operator {
     site = tx.one<Name>("select name from {managed_sites(by)} where name = {given.site}")
-    Operator { site: error.found(site) }
+    Operator { caller: by.caller, site: error.found(site) }
   }
+}
+
+// ## Agents
+// To the library, a site is a device, and its agents' keys are that device's.
+
+pub fn Operator.key_rights(self) -> api_keys_sql.Rights { api_keys_sql.device_key_rights(@site) }
+
+pub fn Operator.keys(self) -> List<api_keys_sql.Key> { api_keys_sql.list_device_keys(@site) }
+
+pub fn Operator.revoke_key(self, edit tx: Tx, id: Str) {
+  api_keys_sql.revoke_device_keys(edit tx, @site, id)
+}
+
+// A machine, which has a key of this site's.
+pub check Agent { pub readonly site: Name }
+
+// Fails with 401 unless the caller sent an agent's key.
+pub fn Agent.of(caller: SignedIn<Text>) -> Agent {
+  site = api_keys_sql.device_of(caller)
+  Agent { site: Name.of(site) else panic("a key is only made for a site") }
 }
 
 // ## Overrides
@@ -118,6 +141,10 @@ pub type OverrideSteps {}
 OverrideSteps is tables.Shared { name = "override_step" }
 
 pub fn Operator.override_steps(self) -> sql.Rows<OverrideSteps> {
+  OverrideSteps.rows().read_only().where("site = {@site}")
+}
+
+pub fn Agent.override_steps(self) -> sql.Rows<OverrideSteps> {
   OverrideSteps.rows().read_only().where("site = {@site}")
 }
 

@@ -1,4 +1,5 @@
 // The tables, and how accounts are kept.
+import server/api_keys_sql
 import server/db
 import server/db_group
 import server/idempotency_sql
@@ -77,5 +78,6 @@ pub Migrations is db.Schema {
         create index override_step_by_base_step on override_step (model, name)
         """,
     ),
+    api_keys_sql.create_table,
   ]
 }

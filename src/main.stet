@@ -10,6 +10,7 @@ import server/members
 import server/session
 import server/session_sql
 import ./access
+import ./agents
 import ./database
 import ./fleet
 import ./table_routes
@@ -22,6 +23,7 @@ fn add_routes(edit router: http.Router<Text>) {
   users.add_routes(edit router)
   fleet.add_routes(edit router)
   table_routes.add_routes(edit router)
+  agents.add_routes(edit router)
   router.health("/healthz", () => true)
 }
 

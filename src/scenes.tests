@@ -72,3 +72,16 @@ pub fn set_up_fleet() -> Fleet {
 }
 
 pub fn with_fleet(scene: fn(Fleet)) { with_server(() => scene(set_up_fleet())) }
+
+pub fn add_key(operator: TestClient, site: Str) -> Reply {
+  (label, password) = ("rack of {operator.name}", "the password of {operator.name}")
+  operator.post(
+    "/sites/{site}/keys",
+    json.object().put("label", label).put("password", password).finish(),
+  )
+}
+
+// Returns a machine that has the key in `added`.
+pub fn agent_with(added: Reply) -> TestClient {
+  as_user("agent").with_header("authorization", "Bearer {added.text_at("key")}")
+}

@@ -52,7 +52,7 @@ data NewUser is Json { name: Name, password: Text }
 data HashedUser { name: Name, password: members.PasswordHash }
 
 // Hashing is slow, so it's done before the transaction begins.
-fn hash_password(_: Staff<Text>, take _key: http.CallKey, new: NewUser) -> HashedUser {
+fn hash_password(_: Staff<Text>, take _: http.CallKey, new: NewUser) -> HashedUser {
   HashedUser { name: new.name, password: members.hash_password(new.password, accounts) }
 }
 
