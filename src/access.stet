@@ -137,8 +137,19 @@ pub fn Agent.of(caller: SignedIn<Text>) -> Agent {
 
 // ## Overrides
 
+pub type Overrides {}
+Overrides is tables.Shared { name = "override" }
+
 pub type OverrideSteps {}
 OverrideSteps is tables.Shared { name = "override_step" }
+
+pub fn visible_overrides(person: Person) -> sql.Rows<Overrides> {
+  Overrides.rows().read_only().where("site in (select site.name from {managed_sites(person)})")
+}
+
+pub fn visible_override_steps(person: Person) -> sql.Rows<OverrideSteps> {
+  OverrideSteps.rows().read_only().where("site in (select site.name from {managed_sites(person)})")
+}
 
 pub fn Operator.override_steps(self) -> sql.Rows<OverrideSteps> {
   OverrideSteps.rows().read_only().where("site = {@site}")

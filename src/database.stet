@@ -79,5 +79,10 @@ pub Migrations is db.Schema {
         """,
     ),
     api_keys_sql.create_table,
+    // A search joins a table to its steps by this id.
+    db.step(
+      "index_override_by_id",
+      "create index override_by_id on override ((model || '@' || site))",
+    ),
   ]
 }

@@ -13,6 +13,7 @@ import ./access
 import ./agents
 import ./database
 import ./fleet
+import ./search
 import ./table_routes
 import ./users
 
@@ -24,6 +25,7 @@ fn add_routes(edit router: http.Router<Text>) {
   fleet.add_routes(edit router)
   table_routes.add_routes(edit router)
   agents.add_routes(edit router)
+  search.add_routes(edit router)
   router.health("/healthz", () => true)
 }
 

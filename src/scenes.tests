@@ -85,3 +85,13 @@ pub fn add_key(operator: TestClient, site: Str) -> Reply {
 pub fn agent_with(added: Reply) -> TestClient {
   as_user("agent").with_header("authorization", "Bearer {added.text_at("key")}")
 }
+
+pub fn search(
+  person: TestClient,
+  path: Str,
+  filter: Str = "",
+  sort: Str = "",
+  rest: Str = "",
+) -> Reply {
+  person.get("{path}?filter={filter.percent_encode()}&sort={sort.percent_encode()}{rest}")
+}

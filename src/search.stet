@@ -1,0 +1,180 @@
+// Searches over every base table, and the merged table of each override that the caller may see.
+import error
+import filters { Sort }
+import json { Json }
+import sql { Row }
+import server/db { PageRequest, Tx }
+import server/db_query { Query, column }
+import server/http
+import server/owned
+import server/row
+import server/verbs { Verbs }
+import ./access { Person }
+import ./table_routes { TableView }
+import ./throttle { Step }
+
+pub fn add_routes(edit router: http.Router<Text>) {
+  router.query("GET /tables", search_tables)
+  router.query("GET /steps", search_steps)
+}
+
+// ## What's searched
+// Hidden overrides are left out of these rows, so no filter, order or count can reach one. A
+// table's id is made of names, since a serial number would tell how many others there are.
+
+data TableRow is Row { id: Text, model: Text, site: Text?, margin: Int }
+
+fn table_rows(person: Person) -> sql.Rows<TableRow> {
+  """
+    select model as id, model, null as site, margin from {access.base_tables()}
+    union all
+    select model || '@' || site, model, site, margin
+    from {access.visible_overrides(person)} join {access.base_tables()} using (model)
+    """
+}
+
+data StepRow {
+  table_id: Text,
+  model: Text,
+  site: Text?,
+  margin: Int,
+  name: Text,
+  trip: Int,
+  release: Int,
+  ceiling: Int,
+  overridden: Bool,
+}
+
+StepRow is Row
+StepRow is Json { writes_null = true }
+
+// This merges as `throttle.merge` does, so that the database can filter and sort by the result.
+fn step_rows(person: Person) -> sql.Rows<StepRow> {
+  """
+    select model as table_id, model, null as site, margin, name, trip, release, ceiling,
+      false as overridden
+    from {access.base_tables()} join {access.base_steps()} using (model)
+    union all
+    select model || '@' || site, model, site, margin, name,
+      coalesce(override_step.trip, base_step.trip),
+      coalesce(override_step.release, base_step.release),
+      coalesce(override_step.ceiling, base_step.ceiling),
+      override_step.name is not null
+    from {access.visible_overrides(person)}
+    join {access.base_tables()} using (model)
+    join {access.base_steps()} using (model)
+    left join {access.visible_override_steps(person)} using (model, site, name)
+    """
+}
+
+pub type Subject = tables | steps
+
+fn describe(person: Person, subject: Subject) -> db_query.Table {
+  from constants
+
+  match subject {
+    :tables => db_query.table(
+      table_rows(person),
+      fields: [
+        column("id", :text),
+        column("model", :text),
+        column("site", :text),
+        column("margin", :int),
+      ],
+      rule: filters.everything(),
+      relations: [db_query.relation("steps", "id", "steps", "table_id")],
+    )
+    :steps => db_query.table(
+      step_rows(person),
+      fields: [
+        column("table_id", :text),
+        column("model", :text),
+        column("site", :text),
+        column("margin", :int),
+        column("name", :text),
+        column("trip", :int),
+        column("release", :int),
+        column("ceiling", :int),
+        column("overridden", :bool),
+      ],
+      rule: filters.everything(),
+      key: ["table_id", "name"],
+    )
+  }
+}
+
+// ## Running a search
+
+pub data Search is http.Query { filter: Text = "", sort: Text = "" }
+
+// Fails with a 400 that says what's wrong with the filter or the order.
+fn build(person: Person, subject: Subject, search: Search) -> Query {
+  from constants
+
+  filter = if search.filter.is_blank() {
+    filters.everything()
+  } else {
+    filters.parse(search.filter)
+  }
+
+  order = if search.sort.is_blank() {
+    usual_order(subject)
+  } else {
+    filters.parse_sort(search.sort)
+  }
+
+  db_query.build(
+    subject.name,
+    filter,
+    order,
+    name => describe(person, error.found(Subject.from_name(name))),
+  )
+}
+
+// A model's base table comes before its sites' tables.
+fn usual_order(subject: Subject) -> List<Sort> {
+  var order: List<Sort> = [
+    Sort { path: ["model"] },
+    Sort { path: ["site"], null_is_smallest: true },
+  ]
+  if subject is :steps { order.push(Sort { path: ["trip"] }) }
+  order
+}
+
+// `total` counts the matches on all pages.
+data Results<T> { items: List<T>, next: Text?, total: Int }
+Results<T: Json> is Json
+
+pub type Paging = owned.Wanted<100>
+
+fn search_steps(person: Person, edit tx: Tx, search: Search, paging: Paging) -> Results<StepRow> {
+  query = build(person, :steps, search)
+  page = query.page_in<StepRow>(edit tx, paging.page())
+  Results { items: page.items, next: page.next, total: count(edit tx, query) }
+}
+
+data StepOfTable is Row { table_id: Text, step: Step }
+
+fn search_tables(
+  person: Person,
+  edit tx: Tx,
+  search: Search,
+  paging: Paging,
+) -> Results<TableView> {
+  query = build(person, :tables, search)
+  page = query.page_in<TableRow>(edit tx, paging.page())
+  ids = page.items.map(found => found.id)
+  steps = tx.all<StepOfTable>(
+    "select * from {step_rows(person)} where table_id = any({ids}) order by trip"
+  )
+  items = page.items.map(found => TableView {
+    model: found.model,
+    site: found.site,
+    margin: found.margin,
+    steps: steps.filter(each => each.table_id == found.id).map(each => each.step),
+  })
+
+  Results { items, next: page.next, total: count(edit tx, query) }
+}
+
+fn count(edit tx: Tx, query: Query) -> Int { row.required(tx.one<Int>(query.select_count())) }

@@ -1,0 +1,123 @@
+import json
+import server/scenarios { Reply }
+import ./scenes { Fleet, critical, hot, override, publish, warm }
+
+with scenarios
+
+// Mo also has a table for x2, and Oslo and Lima each override x1.
+fn with_overrides(scene: fn(Fleet)) {
+  scenes.with_fleet(fleet => {
+    _ = fleet.admin.put("/models/x2", "")
+    _ = publish(fleet.admin, "x2", [Step { ..warm, trip: 720, ceiling: 2400 }], margin: 20)
+    _ = override(fleet.ann, "oslo", "x1", `{"hot":{"ceiling":1500}}`)
+    _ = override(
+      fleet.bo,
+      "lima",
+      "x1",
+      `{"warm":{"trip":600,"release":500},"critical":{"ceiling":400}}`,
+    )
+    scene(fleet)
+  })
+}
+
+fn tables_in(reply: Reply) -> Text {
+  found = json.decode<List<TableView>>(reply.json_at("items"))
+  found.map(each => "{each.model}:{each.site else "base"}").join(" ")
+}
+
+fn steps_in(reply: Reply) -> Text {
+  found = json.decode<List<StepRow>>(reply.json_at("items"))
+  found.map(each => "{each.table_id}/{each.name}").join(" ")
+}
+
+test "tables are found and sorted by model, site, temperature and ceiling" {
+  with_overrides((Fleet { admin, .. }) => {
+    for (filter, sort, expected) in [
+      ("", "", "x1:base x1:lima x1:oslo x2:base"),
+      (`model = "x2"`, "", "x2:base"),
+      (`site = "oslo"`, "", "x1:oslo"),
+      ("site = null", "-model", "x2:base x1:base"),
+      ("site != null", "-site", "x1:oslo x1:lima"),
+      ("steps.trip < 700", "", "x1:lima"),
+      (`steps.any(name = "hot" and ceiling = 2000)`, "", "x1:base x1:lima"),
+      ("", "steps.trip", "x1:lima x1:base x1:oslo x2:base"),
+      ("", "steps.ceiling,-id", "x1:lima x1:oslo x1:base x2:base"),
+    ] {
+      expect tables_in(scenes.search(admin, "/tables", filter, sort)) == expected
+    }
+  })
+}
+
+test "steps are found and sorted by their merged values" {
+  with_overrides((Fleet { admin, .. }) => {
+    for (filter, sort, expected) in [
+      (`site = "lima"`, "", "x1@lima/warm x1@lima/hot x1@lima/critical"),
+      ("overridden", "-trip", "x1@lima/critical x1@oslo/hot x1@lima/warm"),
+      ("ceiling > 800 and ceiling < 2400", "ceiling", "x1@oslo/hot x1/hot x1@lima/hot"),
+      ("release <= 500 or margin = 20", "", "x1@lima/warm x2/warm"),
+    ] {
+      expect steps_in(scenes.search(admin, "/steps", filter, sort)) == expected
+    }
+  })
+}
+
+test "a table that's found is the one that's fetched" {
+  with_overrides((Fleet { admin, .. }) => {
+    found = admin.get("/tables")
+    for at, path in [
+      "/models/x1/table", "/sites/lima/tables/x1", "/sites/oslo/tables/x1", "/models/x2/table",
+    ] {
+      expect found.json_at("items.{at}") == admin.get(path).body
+    }
+  })
+}
+
+test "pages hold each match once, and the total counts only what the caller may see" {
+  with_overrides((Fleet { ann, .. }) => {
+    var pages = List<Text>(), after = ""
+    for number in 1..=3 {
+      page = scenes.search(ann, "/steps", sort: "ceiling", rest: "&limit=3&after={after}")
+      expect page.int_at("total") == 7
+      pages.push(steps_in(page))
+      if number < 3 { after = page.text_at("next") } else { expect not page.body.contains("next") }
+    }
+
+    expect pages
+      == ["x1/critical x1@oslo/critical x1@oslo/hot", "x1/hot x2/warm x1/warm", "x1@oslo/warm"]
+  })
+}
+
+test "no filter reaches an override at someone else's site, or at one that the caller has left" {
+  with_overrides((Fleet { admin, mo, ann, .. }) => {
+    for (path, filter) in [
+      ("/tables", `site = "lima"`),
+      ("/tables", `id = "x1@lima"`),
+      ("/tables", "steps.ceiling = 400"),
+      ("/steps", "trip = 600"),
+    ] {
+      expect scenes.search(admin, path, filter).int_at("total") == 1
+      expect scenes.search(ann, path, filter).body == `{"items":[],"total":0}`
+    }
+
+    expect tables_in(ann.get("/tables")) == "x1:base x1:oslo x2:base"
+    _ = admin.delete("/sites/oslo/operators/ann")
+    for person in [ann, mo] { expect tables_in(person.get("/tables")) == "x1:base x2:base" }
+  })
+}
+
+test "a search that makes no sense gets 400" {
+  with_overrides((Fleet { ann, .. }) => {
+    for filter in [
+      "trip >",
+      "colour = 1",
+      `trip = "hot"`,
+      "name = 'a'; drop table site",
+      "(".repeat(5000),
+    ] {
+      expect scenes.search(ann, "/steps", filter).status() == 400
+    }
+
+    expect scenes.search(ann, "/tables", sort: "colour").status() == 400
+    expect ann.get("/steps?after=nonsense").status() == 400
+  })
+}
