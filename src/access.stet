@@ -164,3 +164,16 @@ pub fn Agent.override_steps(self) -> sql.Rows<OverrideSteps> {
 pub fn Owner.steps_at_every_site(self) -> sql.Rows<OverrideSteps> {
   OverrideSteps.rows().read_only().where("model = {@model}")
 }
+
+// ## Saved searches
+
+pub type SavedSearches {}
+
+SavedSearches is tables.OfMember {
+  name = "saved_search"
+  member_column = "member_id"
+}
+
+pub fn own_searches(person: Person) -> sql.Writable<SavedSearches> {
+  SavedSearches.writable(person.caller.owner())
+}

@@ -84,5 +84,17 @@ pub Migrations is db.Schema {
       "index_override_by_id",
       "create index override_by_id on override ((model || '@' || site))",
     ),
+    db.step(
+      "create_saved_search",
+      """
+        create table saved_search (
+          member_id text not null references st_member on delete cascade,
+          name text not null,
+          subject text not null,
+          filter text not null,
+          sort text not null,
+          primary key (member_id, name))
+        """,
+    ),
   ]
 }

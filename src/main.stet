@@ -13,6 +13,7 @@ import ./access
 import ./agents
 import ./database
 import ./fleet
+import ./saved_searches
 import ./search
 import ./table_routes
 import ./users
@@ -26,6 +27,7 @@ fn add_routes(edit router: http.Router<Text>) {
   table_routes.add_routes(edit router)
   agents.add_routes(edit router)
   search.add_routes(edit router)
+  saved_searches.add_routes(edit router)
   router.health("/healthz", () => true)
 }
 

@@ -68,6 +68,8 @@ fn step_rows(person: Person) -> sql.Rows<StepRow> {
 }
 
 pub type Subject = tables | steps
+pub Subject is Json
+pub Subject is Row
 
 fn describe(person: Person, subject: Subject) -> db_query.Table {
   from constants
@@ -139,6 +141,24 @@ fn usual_order(subject: Subject) -> List<Sort> {
   ]
   if subject is :steps { order.push(Sort { path: ["trip"] }) }
   order
+}
+
+// Fails as running the search would, if it makes no sense.
+pub fn validate(person: Person, subject: Subject, search: Search) {
+  _ = build(person, subject, search)
+}
+
+pub fn run(
+  person: Person,
+  edit tx: Tx,
+  subject: Subject,
+  search: Search,
+  paging: Paging,
+) -> http.Response {
+  http.json(200, match subject {
+    :tables => json.encode(search_tables(person, edit tx, search, paging))
+    :steps => json.encode(search_steps(person, edit tx, search, paging))
+  })
 }
 
 // `total` counts the matches on all pages.
