@@ -1,0 +1,87 @@
+// These find each route by themselves, including any that's added later.
+import sim
+import server/access_test { Customer }
+import server/request_search
+import server/scenarios
+import server/test_db
+import server/two_worlds
+import ./scenes {
+  Fleet, agent_with, critical, hot, log_in, override, warm, with_fleet, with_server,
+}
+
+with scenarios
+
+// A site with two operators and an agent. It overrides x1, which all the sites run.
+fn set_up_site(name: Str) -> Customer {
+  (admin, site) = (log_in("admin"), "{name}-site")
+  _ = admin.put("/models/x1", "")
+  _ = scenes.publish(admin, "x1", [warm, hot, critical])
+
+  operator = scenes.add_operator(admin, name, site)
+  spare = scenes.add_operator(admin, "{name}-spare", site)
+  _ = override(operator, site, "x1", `{"hot":{"trip":860,"release":790,"ceiling":1500}}`)
+  for path in ["/tables", "/steps"] { _ = scenes.search(operator, path, "site != null", "-site") }
+  _ = operator.put(
+    "/searches/{name}-search",
+    `{"subject":"steps","filter":"trip > 0","sort":"site"}`,
+  )
+  agent = agent_with(scenes.add_key(operator, site))
+  _ = agent.get("/agent/tables/x1")
+
+  Customer {
+    people: [operator, agent],
+    staff: [admin],
+    staff_only: [
+      "/users/*", "/models/:model/owners/*", "/sites/:site/operators/*", "PUT /sites/:site",
+      "PUT /models/:model",
+    ],
+    refused: [(agent, "/* except /agent/* /login /healthz")],
+    never_changes: [
+      ([operator, agent], "select * from base_step join base_table using (model)"),
+      ([operator, agent], "select * from site_operator"),
+    ],
+    leavers: [(spare, admin.new_request("DELETE", "/sites/{site}/operators/{name}-spare", ""))],
+  }
+}
+
+test "each route keeps sites apart" {
+  set_time_limit(10m)
+
+  exceptions: List<access_test.Exception> = [
+    // Models and their base tables are for everyone who has logged in.
+    :shared("GET /models"),
+    :shared("/models/:model/table"),
+    // A search is its writer's, and not a site's. saved_searches.tests shows what it finds later.
+    :outlives_removal("GET /searches"),
+    :outlives_removal("GET /searches/:name/results"),
+  ]
+
+  access_test.run(with_server, set_up_site, exceptions, read_rows: test_db.rows)
+}
+
+// A model's owner can tell, if it's in the way of their new base table. registry.tests shows how
+// little they learn.
+test "another site's operator can't tell that an override exists" {
+  set_time_limit(5m)
+  two_worlds.run(with_server, worlds => {
+    Fleet { ann, bo, .. } = scenes.set_up_fleet()
+    _ = override(bo, "lima", "x1", `{"warm":{"ceiling":2500}}`)
+    _ = bo.put("/searches/all", `{"subject":"steps","sort":"ceiling"}`)
+
+    _ = worlds.secretly(owner: ann, outsiders: [bo], () => {
+      override(ann, "oslo", "x1", `{"hot":{"ceiling":1500}}`)
+    })
+
+    worlds.also_get([
+      "/tables?limit=1&sort=-site",
+      "/tables?filter=steps.ceiling%3D1500",
+      "/steps?limit=2&sort=ceiling",
+      "/steps?filter=overridden",
+    ])
+  })
+}
+
+test "no request gets a 500" (seed: sim.Seed) {
+  set_time_limit(5m)
+  request_search.run(with_server, seed, set_up_site, requests: 150)
+}
