@@ -1,0 +1,67 @@
+"""Starts the built server for the scripts beside this file, and calls it."""
+import contextlib
+import json
+import os
+import subprocess
+import time
+import urllib.error
+import urllib.request
+
+PASSWORD = "a password for the scripts"
+
+
+class Client:
+    def __init__(self, port, token=None):
+        self.port, self.token = port, token
+
+    def call(self, method, path, body=None):
+        """Returns the status and the reply's JSON."""
+        headers = {"content-type": "application/json"}
+        if self.token:
+            headers["authorization"] = f"Bearer {self.token}"
+        sent = None if body is None else json.dumps(body).encode()
+        request = urllib.request.Request(f"http://127.0.0.1:{self.port}{path}", sent, headers, method=method)
+        try:
+            reply = urllib.request.urlopen(request, timeout=60)
+        except urllib.error.HTTPError as refusal:
+            reply = refusal
+        with reply:
+            return reply.status, json.loads(reply.read() or "null")
+
+    def ok(self, method, path, body=None):
+        status, reply = self.call(method, path, body)
+        assert 200 <= status < 300, (method, path, status, reply)
+        return reply
+
+    def add_agent(self, site):
+        added = self.ok("POST", f"/sites/{site}/keys", {"label": "script", "password": PASSWORD})
+        return Client(self.port, added["key"])
+
+
+@contextlib.contextmanager
+def server(copy=0):
+    """Runs a copy of the server, and yields its admin."""
+    port = int(os.environ["PORT"]) + copy
+    settings = {**os.environ, "PORT": str(port), "ADMIN_NAME": "admin", "ADMIN_PASSWORD": PASSWORD}
+    with open(f"server{copy}.log", "w+") as log:
+        process = subprocess.Popen([os.environ["PROGRAM"]], env=settings, stderr=log)
+        try:
+            yield log_in(port)
+        except BaseException:
+            log.seek(0)
+            print("".join(log.readlines()[-30:]))
+            raise
+        finally:
+            process.terminate()
+            process.wait(60)
+
+
+def log_in(port):
+    deadline = time.monotonic() + 60
+    while True:
+        try:
+            session = Client(port).ok("POST", "/login", {"name": "admin", "password": PASSWORD})
+            return Client(port, session["token"])
+        except urllib.error.URLError:
+            assert time.monotonic() < deadline, "the server didn't start"
+            time.sleep(0.1)
