@@ -15,7 +15,7 @@ pub fn add_routes(edit router: http.Router<Text>) {
   router.query("GET /searches", list)
   router.change("PUT /searches/:name", save)
   router.change("DELETE /searches/:name", remove)
-  router.query("GET /searches/:name/results", run)
+  router.read("GET /searches/:name/results", run)
 }
 
 const max_searches_each = 1_000
@@ -48,14 +48,8 @@ fn remove(person: Person, edit tx: Tx, name: Name) {
   tx.must_change("delete from {access.own_searches(person)} where name = {name}")
 }
 
-fn run(person: Person, edit tx: Tx, name: Name, paging: Paging) -> http.Response {
+fn run(person: Person, name: Name, paging: Paging) -> http.Response {
   own = access.own_searches(person)
-  saved = error.found(tx.one<Saved>("select * from {own} where name = {name}"))
-  search.run(
-    person,
-    edit tx,
-    saved.subject,
-    Search { filter: saved.filter, sort: saved.sort },
-    paging,
-  )
+  saved = error.found(db.one<Saved>("select * from {own} where name = {name}"))
+  search.run(person, saved.subject, Search { filter: saved.filter, sort: saved.sort }, paging)
 }

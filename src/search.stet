@@ -5,17 +5,26 @@ import json { Json }
 import sql { Row }
 import server/db { PageRequest, Tx }
 import server/db_query { Query, column }
-import server/http
+import server/http { Response }
 import server/owned
 import server/row
+import server/slots
 import server/verbs { Verbs }
 import ./access { Person }
 import ./table_routes { TableView }
 import ./throttle { Step }
 
 pub fn add_routes(edit router: http.Router<Text>) {
-  router.query("GET /tables", search_tables)
-  router.query("GET /steps", search_steps)
+  router.read("GET /tables", search_tables)
+  router.read("GET /steps", search_steps)
+}
+
+fn search_tables(person: Person, search: Search, paging: Paging) -> Response {
+  run(person, :tables, search, paging)
+}
+
+fn search_steps(person: Person, search: Search, paging: Paging) -> Response {
+  run(person, :steps, search, paging)
 }
 
 // ## What's searched
@@ -109,6 +118,10 @@ fn describe(person: Person, subject: Subject) -> db_query.Table {
 
 pub data Search is http.Query { filter: Text = "", sort: Text = "" }
 
+// Each mention of `steps` in a search for tables may read every step. One `steps.any(…)` can hold
+// many conditions.
+const limits = db_query.Limits { max_relations: 6 }
+
 // Fails with a 400 that says what's wrong with the filter or the order.
 fn build(person: Person, subject: Subject, search: Search) -> Query {
   from constants
@@ -130,6 +143,7 @@ fn build(person: Person, subject: Subject, search: Search) -> Query {
     filter,
     order,
     name => describe(person, error.found(Subject.from_name(name))),
+    limits,
   )
 }
 
@@ -148,17 +162,16 @@ pub fn validate(person: Person, subject: Subject, search: Search) {
   _ = build(person, subject, search)
 }
 
-pub fn run(
-  person: Person,
-  edit tx: Tx,
-  subject: Subject,
-  search: Search,
-  paging: Paging,
-) -> http.Response {
-  http.json(200, match subject {
-    :tables => json.encode(search_tables(person, edit tx, search, paging))
-    :steps => json.encode(search_steps(person, edit tx, search, paging))
-  })
+// A search may hold a database connection for seconds. Only a few run at once, so that there are
+// always some left for the agents.
+pub fn run(person: Person, subject: Subject, search: Search, paging: Paging) -> Response {
+  query = build(person, subject, search)
+  found = slots.run_when_free("searches", () => 4, 20s, () => db.snapshot(tx => match subject {
+    :tables => json.encode(find_tables(edit tx, person, query, paging.page()))
+    :steps => json.encode(find_steps(edit tx, query, paging.page()))
+  }))
+
+  http.json(200, found else fail error.new(429, "Too many searches are running.", code: "busy"))
 }
 
 // `total` counts the matches on all pages.
@@ -167,22 +180,20 @@ Results<T: Json> is Json
 
 pub type Paging = owned.Wanted<100>
 
-fn search_steps(person: Person, edit tx: Tx, search: Search, paging: Paging) -> Results<StepRow> {
-  query = build(person, :steps, search)
-  page = query.page_in<StepRow>(edit tx, paging.page())
+fn find_steps(edit tx: Tx, query: Query, wanted: PageRequest) -> Results<StepRow> {
+  page = query.page_in<StepRow>(edit tx, wanted)
   Results { items: page.items, next: page.next, total: count(edit tx, query) }
 }
 
 data StepOfTable is Row { table_id: Text, step: Step }
 
-fn search_tables(
-  person: Person,
+fn find_tables(
   edit tx: Tx,
-  search: Search,
-  paging: Paging,
+  person: Person,
+  query: Query,
+  wanted: PageRequest,
 ) -> Results<TableView> {
-  query = build(person, :tables, search)
-  page = query.page_in<TableRow>(edit tx, paging.page())
+  page = query.page_in<TableRow>(edit tx, wanted)
   ids = page.items.map(found => found.id)
   steps = tx.all<StepOfTable>(
     "select * from {step_rows(person)} where table_id = any({ids}) order by trip"

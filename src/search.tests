@@ -1,4 +1,5 @@
 import json
+import tasks
 import server/scenarios { Reply }
 import ./scenes { Fleet, critical, hot, override, publish, warm }
 
@@ -119,5 +120,13 @@ test "a search that makes no sense gets 400" {
 
     expect scenes.search(ann, "/tables", sort: "colour").status() == 400
     expect ann.get("/steps?after=nonsense").status() == 400
+  })
+}
+
+test "searches that are sent at once take turns, and each gets its own caller's answer" {
+  with_overrides((Fleet { ann, bo, .. }) => {
+    (people, sites) = ([ann, bo], ["oslo", "lima"])
+    found = tasks.map_index(12, n => tables_in(people[n % 2].get("/tables")))
+    for n, tables in found { expect tables == "x1:base x1:{sites[n % 2]} x2:base" }
   })
 }

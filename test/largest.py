@@ -1,0 +1,77 @@
+#!/usr/bin/env python3
+"""Sends the largest table through each route, with every step overridden at SITES sites."""
+import os
+import time
+from concurrent.futures import ThreadPoolExecutor
+from urllib.parse import urlencode
+
+from harness import server
+
+SITE_COUNT = int(os.environ.get("SITES", 150))
+
+
+def longest(kind, number):
+    return f"{kind}{number:05}".ljust(64, "x")
+
+
+def timed(what, call, *arguments):
+    start = time.monotonic()
+    reply = call(*arguments)
+    print(f"{time.monotonic() - start:6.2f} s  {what}", flush=True)
+    return reply
+
+
+def search(path, **query):
+    return timed(f"{path} {str(query)[:80]}", admin.ok, "GET", f"{path}?{urlencode(query)}")
+
+
+def joins(count):
+    return " or ".join(f"steps.trip = {n}" for n in range(count))
+
+
+def override(site):
+    admin.ok("PUT", f"/sites/{site}")
+    assert admin.ok("PUT", f"/sites/{site}/overrides/{model}", {"steps": changes})["steps"] == merged
+
+
+model, sites = longest("model", 0), [longest("site", n) for n in range(SITE_COUNT)]
+steps = [
+    {"name": longest("step", n), "trip": 99_901 + n, "release": -2731, "ceiling": 1_000_000 - n}
+    for n in range(100)
+]
+changes = {
+    step["name"]: {"trip": step["trip"] - 1, "release": -2730, "ceiling": step["ceiling"] - 1}
+    for step in steps
+}
+merged = [{"name": name, **change} for name, change in changes.items()]
+table = f"/models/{model}/table"
+
+with server() as admin, ThreadPoolExecutor(4) as pool:
+    admin.ok("PUT", f"/models/{model}")
+    one_more = {**steps[0], "name": "extra", "trip": 99_900}
+    assert admin.call("PUT", table, {"margin": 100_000, "steps": [one_more] + steps})[0] == 400
+    timed("publish", admin.ok, "PUT", table, {"margin": 100_000, "steps": steps})
+    timed(f"override {SITE_COUNT} sites", lambda: list(pool.map(override, sites)))
+
+    timed("publish over them", admin.ok, "PUT", table, {"margin": 1, "steps": steps})
+    status, refusal = timed("refuse to", admin.call, "PUT", table, {"margin": 1, "steps": steps[:1]})
+    assert (status, refusal["site"]) == (409, sites[0]), refusal
+
+    agent = admin.add_agent(sites[-1])
+    assert timed("fetch", agent.ok, "GET", f"/agent/tables/{model}")["steps"] == merged
+
+    found = search("/tables", filter="steps.ceiling < 999901", sort="-steps.trip")
+    assert found["total"] == SITE_COUNT and [each["steps"] for each in found["items"]] == [merged] * 100
+    found = search("/steps", sort="-ceiling,trip")
+    assert found["total"] == 100 * (SITE_COUNT + 1)
+    assert len(search("/steps", sort="-ceiling,trip", after=found["next"])["items"]) == 100
+    assert search("/steps", filter=" or ".join(f"trip = {n}" for n in range(490)))["total"] == 0
+    assert search("/tables", filter=joins(6))["total"] == 0
+    assert admin.call("GET", "/tables?" + urlencode({"filter": joins(7)}))[0] == 400
+
+    # More searches than there are database connections are all answered, and so is an agent.
+    with ThreadPoolExecutor(24) as searchers:
+        searches = [searchers.submit(admin.ok, "GET", "/steps?sort=ceiling") for _ in range(24)]
+        time.sleep(0.2)
+        timed("fetch among 24 searches", agent.ok, "GET", f"/agent/tables/{model}")
+        assert all(each.result()["total"] == found["total"] for each in searches)
