@@ -52,7 +52,7 @@ fn BaseRows.is_valid(self) -> Bool { @to_table() is not none }
 // the caller's transaction then has to be rolled back.
 pub fn publish(edit tx: Tx, owner: Owner, base: Table) {
   claim if succeeds {
-    any overrides_by_site(_, _) returned by_site {
+    every overrides_at(_, _, _) returned by_site {
       every _, override in by_site { throttle.fits(base, override) }
     }
   }
@@ -64,15 +64,22 @@ pub fn publish(edit tx: Tx, owner: Owner, base: Table) {
     rows = BaseRows.of(base)
   })
 
-  misfits = throttle.misfits(base, overrides_by_site(edit tx, owner))
+  // The overrides are read a batch at a time, since a large fleet's wouldn't all fit in memory.
+  sites = tx.all<Name>("select distinct site from {owner.steps_at_every_site()} order by site")
+  var misfits = List<Misfit>()
+  for batch in sites.chunks(100) {
+    misfits.append(throttle.misfits(base, overrides_at(edit tx, owner, batch)))
+  }
+
   if not misfits.is_empty() { fail refusal_for(edit tx, owner.person, misfits) }
 }
 
 data SiteChange is Row { site: Name, name: Name, change: Change }
 
-fn overrides_by_site(edit tx: Tx, owner: Owner) -> Map<Name, Override> {
+fn overrides_at(edit tx: Tx, owner: Owner, sites: [Name]) -> Map<Name, Override> {
+  steps = owner.steps_at_every_site().where("site = any({sites})")
   var by_site = Map<Name, Override>()
-  for row in tx.all<SiteChange>("select * from {owner.steps_at_every_site()} order by site, name") {
+  for row in tx.all<SiteChange>("select * from {steps} order by site, name") {
     by_site.get_or_insert(row.site, Map()).put(row.name, row.change)
   }
 

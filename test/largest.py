@@ -57,6 +57,13 @@ with server() as admin, ThreadPoolExecutor(4) as pool:
     status, refusal = timed("refuse to", admin.call, "PUT", table, {"margin": 1, "steps": steps[:1]})
     assert (status, refusal["site"]) == (409, sites[0]), refusal
 
+    # Only the last site's override is in the way of this one.
+    tight = {steps[0]["name"]: {"release": steps[0]["trip"] - 1}}
+    admin.ok("PUT", f"/sites/{sites[-1]}/overrides/{model}", {"steps": tight})
+    status, refusal = admin.call("PUT", table, {"margin": 2, "steps": steps})
+    assert (status, refusal["site"]) == (409, sites[-1]), refusal
+    override(sites[-1])
+
     agent = admin.add_agent(sites[-1])
     assert timed("fetch", agent.ok, "GET", f"/agent/tables/{model}")["steps"] == merged
 
