@@ -14,7 +14,7 @@
   rises". The rules win, so they may.
 - **Should an agent's key end when the operator who made it leaves the site?** It doesn't, since the
   site's machines couldn't then fetch their tables. But an operator who kept a copy can read that site's
-  merged tables until the key is revoked. The list of keys says who made each.
+  merged tables until the key is revoked. The list of keys has each maker's id.
 
 ## Rules that must always hold
 
@@ -27,3 +27,22 @@
 5. No search, count or page reveals or counts an override from a site that I don't manage.
 6. Only a model's owners change its base table, and only a site's operators change its overrides.
 7. An agent's key fetches its own site's tables and does nothing else, and stops when it's revoked.
+
+## Other rules
+
+- Names of models, sites, steps, saved searches and added users are 1 to 64 lower-case letters, digits,
+  `-` or `_`.
+- A table has 1 to 100 steps. A temperature is from -2,731 to 100,000, a margin from 0 to 100,000, and a
+  ceiling from 1 to 1,000,000. Anything else gets 400.
+- Steps are never reordered. An override that moves a trip past its neighbor's is refused.
+- An override can't change the margin, and lowering a trip doesn't lower its release.
+- Releases needn't increase from step to step.
+- A site has one override for each model, which has to name a step. A PUT replaces all of it, as it does a
+  base table, and the last one wins.
+- A site with no override uses the base table, and has no row of its own in a search.
+- A site that you don't manage gets 404, as if it didn't exist.
+- Models, sites and base tables can't be removed, and the admin can't remove themselves.
+- A search may mention `steps` six times, between its filter and its order. Each copy of the server runs
+  four searches at once, and one that has waited 20 s for its turn gets 429.
+- A user may save 1,000 searches, and a site may have 1,000 keys.
+- The `Idempotency-Key` header is ignored. Asking again for a key makes another.
