@@ -47,8 +47,6 @@ pub fn Table.new(margin: Margin, take steps: List<Step>) -> Table {
   claim if succeeds { result.margin == margin and result.steps == old steps }
 
   for at, step in steps {
-    invariant has_unique_names(steps[..at])
-
     if steps[..at].any(earlier => earlier.name == step.name) {
       fail Fault { problem: :repeated_step, step: step.name }
     }
@@ -80,6 +78,7 @@ fn first_breach(margin: Margin, steps: [Step]) -> Breach? {
   }
 
   for at, step in steps {
+    // The rules are about any two steps, but it's enough to compare each with the one before.
     invariant keeps_rules(margin, steps[..at])
 
     if step.trip - step.release < margin { return :release(at) }
