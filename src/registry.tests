@@ -208,3 +208,18 @@ test "of an override and a base table that clash and arrive at once, just one is
     expect ceilings == if statuses[0] == 200 { [2200, 2000, 800] } else { [3000, 2500, 800] }
   })
 }
+
+// This has a short set-up, so that `simulate` has time for more orders than the test above.
+test "a step can't be both dropped and overridden at once" {
+  with_server(() => {
+    admin = log_in("admin")
+    for path in ["/models/x1", "/sites/oslo"] { _ = admin.put(path, "") }
+    _ = scenes.publish(admin, "x1", [warm, hot])
+    statuses = simulate(only: [], () => tasks.map_index(2, sender => match sender {
+      0 => scenes.publish(admin, "x1", [warm]).status()
+      else => scenes.override(admin, "oslo", "x1", `{"hot":{"ceiling":1500}}`).status()
+    }))
+
+    expect statuses == [200, 422] or statuses == [409, 200]
+  })
+}
