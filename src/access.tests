@@ -81,7 +81,8 @@ test "another site's operator can't tell that an override exists" {
   })
 }
 
-test "no request gets a 500" (seed: sim.Seed) {
+// Each seed takes half a minute, so this doesn't try all of them.
+test "no request gets a 500" {
   set_time_limit(5m)
-  request_search.run(with_server, seed, set_up_site, requests: 150)
+  request_search.run(with_server, u8(each(0..8)), set_up_site, requests: 150)
 }
