@@ -104,5 +104,6 @@ made them break a rule, the agent gets 500 and not a bad table.
 - Searches, whose SQL does its own merging, and that their results, counts and pages leave out other sites'
   overrides. How long a search takes isn't hidden.
 - Who may call what, and agents' keys.
-- Size. With 100 steps overridden at each of 1,000 sites, a fetch took 10 ms, publishing 0.3 s, a search of
-  every step 1 to 2 s, and one that mentions `steps` six times 15 s.
+- Size. With 100 steps overridden at each of 1,000 sites, a fetch took 10 ms, publishing 0.4 s, a search of
+  every step 0.5 to 2 s, and one that mentions `steps` six times 12 s. Such searches are faster with
+  Postgres's `jit` off.

@@ -147,9 +147,10 @@ pub fn visible_overrides(person: Person) -> sql.Rows<Overrides> {
   Overrides.rows().read_only().where("site in (select site.name from {managed_sites(person)})")
 }
 
-pub fn visible_override_steps(person: Person) -> sql.Rows<OverrideSteps> {
-  OverrideSteps.rows().read_only().where("site in (select site.name from {managed_sites(person)})")
-}
+// Every site's, so only join these to `visible_overrides`. Testing the site on both sides of that
+// join made Postgres choose plans that were dozens of times slower. package.stet lets only
+// src/search call this.
+pub fn override_steps_to_join() -> sql.Rows<OverrideSteps> { OverrideSteps.rows().read_only() }
 
 pub fn Operator.override_steps(self) -> sql.Rows<OverrideSteps> {
   OverrideSteps.rows().read_only().where("site = {@site}")

@@ -96,5 +96,13 @@ pub Migrations is db.Schema {
           primary key (member_id, name))
         """,
     ),
+    // Postgres may use this to merge a step. Without the site, it then read every site's row.
+    db.step(
+      "add_site_to_index_of_override_steps",
+      """
+        drop index override_step_by_base_step;
+        create index override_step_by_base_step on override_step (model, name, site)
+        """,
+    ),
   ]
 }

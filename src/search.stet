@@ -72,7 +72,7 @@ fn step_rows(person: Person) -> sql.Rows<StepRow> {
     from {access.visible_overrides(person)}
     join {access.base_tables()} using (model)
     join {access.base_steps()} using (model)
-    left join {access.visible_override_steps(person)} using (model, site, name)
+    left join {access.override_steps_to_join()} using (model, site, name)
     """
 }
 
