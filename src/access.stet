@@ -147,10 +147,33 @@ pub fn visible_overrides(person: Person) -> sql.Rows<Overrides> {
   Overrides.rows().read_only().where("site in (select site.name from {managed_sites(person)})")
 }
 
-// Every site's, so only join these to `visible_overrides`. Testing the site on both sides of that
-// join made Postgres choose plans that were dozens of times slower. package.stet lets only
-// src/search call this.
-pub fn override_steps_to_join() -> sql.Rows<OverrideSteps> { OverrideSteps.rows().read_only() }
+pub data MergedStep is sql.Row {
+  model: Text,
+  site: Text,
+  margin: Int,
+  name: Text,
+  trip: Int,
+  release: Int,
+  ceiling: Int,
+  overridden: Bool,
+}
+
+// The steps of each visible override's table, merged so that the database can filter and sort them.
+// The join is made here because its last table has every site's rows. Testing the site on that side
+// too made Postgres choose plans that were dozens of times slower.
+pub fn visible_merged_steps(person: Person) -> sql.Rows<MergedStep> {
+  """
+    select model, site, margin, name,
+      coalesce(override_step.trip, base_step.trip) as trip,
+      coalesce(override_step.release, base_step.release) as release,
+      coalesce(override_step.ceiling, base_step.ceiling) as ceiling,
+      override_step.name is not null as overridden
+    from {visible_overrides(person)}
+    join {base_tables()} using (model)
+    join {base_steps()} using (model)
+    left join {OverrideSteps.rows()} using (model, site, name)
+    """
+}
 
 pub fn Operator.override_steps(self) -> sql.Rows<OverrideSteps> {
   OverrideSteps.rows().read_only().where("site = {@site}")

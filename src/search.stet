@@ -57,22 +57,14 @@ data StepRow {
 StepRow is Row
 StepRow is Json { writes_null = true }
 
-// This merges as `throttle.merge` does, so that the database can filter and sort by the result.
 fn step_rows(person: Person) -> sql.Rows<StepRow> {
   """
     select model as table_id, model, null as site, margin, name, trip, release, ceiling,
       false as overridden
     from {access.base_tables()} join {access.base_steps()} using (model)
     union all
-    select model || '@' || site, model, site, margin, name,
-      coalesce(override_step.trip, base_step.trip),
-      coalesce(override_step.release, base_step.release),
-      coalesce(override_step.ceiling, base_step.ceiling),
-      override_step.name is not null
-    from {access.visible_overrides(person)}
-    join {access.base_tables()} using (model)
-    join {access.base_steps()} using (model)
-    left join {access.override_steps_to_join()} using (model, site, name)
+    select model || '@' || site, model, site, margin, name, trip, release, ceiling, overridden
+    from {access.visible_merged_steps(person)} merged
     """
 }
 
