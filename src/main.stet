@@ -13,10 +13,26 @@ import ./access
 import ./agents
 import ./database
 import ./fleet
+import ./registry
 import ./saved_searches
 import ./search
 import ./table_routes
 import ./users
+
+// Only these functions write to the database. The first two write tables and overrides, and their
+// claims say what they save. The others have to stay away from those rows.
+claim never uses Db.write except [
+  registry.publish,
+  registry.change_site,
+  fleet.add_model,
+  fleet.add_owner,
+  fleet.remove_owner,
+  fleet.add_site,
+  fleet.add_operator,
+  fleet.remove_operator,
+  saved_searches.save,
+  saved_searches.remove,
+]
 
 fn add_routes(edit router: http.Router<Text>) {
   // Tables and overrides are sent whole, by PUT, so sending one again does no harm.

@@ -6,47 +6,10 @@ import server/db_group
 import ./access { Operator, OverrideSteps, Owner, Person }
 import ./names { Name }
 import ./refusals
-import ./throttle { Change, Margin, Megahertz, Misfit, Override, Step, Table, Tenths }
+import ./stored { BaseRows, OverrideRows, SiteRows }
+import ./throttle { Change, Margin, Misfit, Override, Step, Table }
 
 // ## Base tables
-
-data Header is Row { margin: Margin }
-data StepRow is Row { trip: Tenths, release: Tenths, ceiling: Megahertz }
-
-// A base table and its steps, which are locked, loaded and saved as one value.
-data BaseRows { header: Header? = none, steps: Map<Text, StepRow> = Map() }
-
-fn BaseRows.tables(edit self, edit tables: db_group.Tables) {
-  tables.row("base_table (model)", edit @header)
-  tables.rows_by_text("base_step (model, name)", edit @steps)
-}
-
-fn BaseRows.of(base: Table) -> BaseRows {
-  BaseRows {
-    header: Header { margin: base.margin },
-    steps: Map.of(base.steps, step => {
-      (step.name, StepRow { trip: step.trip, release: step.release, ceiling: step.ceiling })
-    }),
-  }
-}
-
-// Returns none if the rows don't make a table.
-fn BaseRows.to_table(self) -> Table? {
-  header = try @header
-  var steps = List<Step>()
-  for name, row in @steps {
-    steps.push(Step {
-      name: try Name.of(name),
-      trip: row.trip,
-      release: row.release,
-      ceiling: row.ceiling,
-    })
-  }
-
-  Table(header.margin, steps.sorted_by(step => step.trip)) catch _ { none }
-}
-
-fn BaseRows.is_valid(self) -> Bool { @to_table() is not none }
 
 // Replaces the model's base table. Fails with 409 if a site's override doesn't fit the new one, and
 // the caller's transaction then has to be rolled back.
@@ -103,33 +66,25 @@ pub fn base_table(edit tx: Tx, model: Name) -> Table {
 
 // ## Overrides
 
-data Filed is Row {}
-
-// One site's override of one model's table.
-data OverrideRows { filed: Filed? = none, steps: Map<Text, Change> = Map() }
-
-fn OverrideRows.tables(edit self, edit tables: db_group.Tables) {
-  tables.row("override (model, site)", edit @filed)
-  tables.rows_by_text("override_step (model, site, name)", edit @steps)
-
-  // This is the base table's lock, so all the writes to one model take turns.
-  tables.lock_by(["model"])
-}
-
-fn OverrideRows.of(changes: Override) -> OverrideRows {
-  var rows = OverrideRows { filed: Filed {} }
-  for name, change in changes { rows.steps[name] = change }
-  rows
-}
-
-fn OverrideRows.is_valid(self) -> Bool { (@filed is none) == @steps.is_empty() }
-
-data SiteRows { base: BaseRows = BaseRows {}, override: OverrideRows = OverrideRows {} }
-
 // Replaces the site's override, and returns the merged table. Fails with 422 if it doesn't fit the
 // base table, and with 404 if there's none.
 pub fn file_override(edit tx: Tx, operator: Operator, model: Name, override: Override) -> Table {
+  claim if succeeds {
+    any change_site<Table>(model: changed) returned merged { changed == model and merged == result }
+  }
+
   change_site(edit tx, operator, model, rows => {
+    // What's saved is the override that was sent, and the reply is its merge.
+    claim if succeeds { rows.override.holds(override) }
+    claim if succeeds {
+      (old rows).base.to_table() is some(base)
+        and result.margin == base.margin
+        and result.steps == throttle.overlaid(base, override)
+    }
+
+    // It's refused only if it has to be.
+    claim succeeds == ((old rows).base.to_table() is some(base) and throttle.fits(base, override))
+
     if rows.base.header is none { fail error.not_found() }
     base = rows.base.to_table() else fail damaged(model)
     merged = throttle.merge(base, override) catch fault { fail refusals.of_fault(fault) }
@@ -140,7 +95,14 @@ pub fn file_override(edit tx: Tx, operator: Operator, model: Name, override: Ove
 
 // Puts the site back on the base table. Fails with 404 if it has no override.
 pub fn withdraw_override(edit tx: Tx, operator: Operator, model: Name) {
+  claim if succeeds { change_site(model: model) returned _ }
+
   change_site(edit tx, operator, model, rows => {
+    claim succeeds == ((old rows).override.filed is not none)
+    claim if succeeds {
+      rows.override.filed is none and rows.override.steps.is_empty()
+    }
+
     if rows.override.filed is none { fail error.not_found() }
     rows.override = OverrideRows {}
   })
@@ -152,13 +114,37 @@ fn change_site<T: Owned>(
   model: Name,
   change: pure fn(edit SiteRows) -> T fails error.Error,
 ) -> T {
+  // It loads and saves only this model's rows, and only at the operator's site.
+  claim before db_group.key(values) {
+    values.first() == some(model) and (values.size == 1 or values[1] == operator.site)
+  }
+
   (base_key, override_key) = (db_group.key([model]), db_group.key([model, operator.site]))
-  (outcome, _) = db_group.update_several(edit tx, SiteRows {}, (rows, groups) => {
-    groups.add(base_key, edit rows.base, BaseRows.tables, BaseRows.is_valid)
-    groups.add(override_key, edit rows.override, OverrideRows.tables, OverrideRows.is_valid)
-  }, change)
+  (outcome, _) = db_group.update_several(
+    edit tx,
+    SiteRows {},
+    (rows, groups) => {
+      groups.add(base_key, edit rows.base, BaseRows.tables, BaseRows.is_valid)
+      groups.add(override_key, edit rows.override, OverrideRows.tables, OverrideRows.is_valid)
+    },
+    rows => keep_rules(edit rows, change),
+  )
 
   outcome
+}
+
+// These claims are proved for every change that's passed to `change_site`.
+fn keep_rules<T: Owned>(
+  edit rows: SiteRows,
+  change: pure fn(edit SiteRows) -> T fails error.Error,
+) -> T {
+  // An operator never changes the base table.
+  claim identical(rows.base, (old rows).base)
+
+  // The site is left on the base table, or with rows that keep the rules.
+  claim if succeeds { rows.override.steps.is_empty() or rows.are_sound() }
+
+  change(edit rows)
 }
 
 data NamedChange is Row { name: Name, change: Change }
