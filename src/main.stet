@@ -22,7 +22,7 @@ import ./users
 // Only these functions write to the database. The first two write tables and overrides, and their
 // claims say what they save. The others have to stay away from those rows.
 claim never uses Db.write except [
-  registry.publish,
+  registry.save_base,
   registry.change_site,
   fleet.add_model,
   fleet.add_owner,
@@ -33,6 +33,8 @@ claim never uses Db.write except [
   saved_searches.save,
   saved_searches.remove,
 ]
+
+claim never uses registry.save_base except [registry.publish]
 
 fn add_routes(edit router: http.Router<Text>) {
   // Tables and overrides are sent whole, by PUT, so sending one again does no harm.

@@ -6,7 +6,7 @@ import server/db_group
 import ./access { Operator, OverrideSteps, Owner, Person }
 import ./names { Name }
 import ./refusals
-import ./stored { BaseRows, OverrideRows, SiteRows }
+import ./stored { BaseRows, OverrideRows, SiteChange, SiteRows }
 import ./throttle { Change, Margin, Misfit, Override, Step, Table }
 
 // ## Base tables
@@ -15,37 +15,80 @@ import ./throttle { Change, Margin, Misfit, Override, Step, Table }
 // the caller's transaction then has to be rolled back.
 pub fn publish(edit tx: Tx, owner: Owner, base: Table) {
   claim if succeeds {
-    every overrides_at(_, _, _) returned by_site {
-      every _, override in by_site { throttle.fits(base, override) }
+    any save_base(_, model, saved) returned _ { model == owner.model and identical(saved, base) }
+  }
+
+  // It lists the sites that have an override, reads that of each one, and finds that it fits.
+  claim if succeeds {
+    any overriding_sites(_, _) returned sites {
+      every site in sites { was_found_to_fit(site, base) }
+    }
+  }
+
+  // It's refused only if an override that it read doesn't fit.
+  claim before refusal_for(_, _, _) {
+    any overrides_at(_, _, _) returned by_site {
+      any _, override in by_site { not throttle.fits(base, override) }
     }
   }
 
   // Saving comes first because it takes the model's lock. Otherwise a steady run of new overrides
   // could make a long check start again and again.
-  key = db_group.key([owner.model])
-  _ = db_group.update(edit tx, key, BaseRows {}, BaseRows.tables, BaseRows.is_valid, rows => {
-    rows = BaseRows.of(base)
-  })
+  save_base(edit tx, owner.model, base)
 
   // The overrides are read a batch at a time, since a large fleet's wouldn't all fit in memory.
-  sites = tx.all<Name>("select distinct site from {owner.steps_at_every_site()} order by site")
+  sites = overriding_sites(edit tx, owner)
   var misfits = List<Misfit>()
-  for batch in sites.chunks(100) {
+  var done: Size = 0
+  while done < sites.size {
+    invariant done <= sites.size
+    invariant not misfits.is_empty() or every site in sites[..done] { was_found_to_fit(site, base) }
+
+    batch = sites[done..].first_items(100)
     misfits.append(throttle.misfits(base, overrides_at(edit tx, owner, batch)))
+    done += batch.size
   }
 
   if not misfits.is_empty() { fail refusal_for(edit tx, owner.person, misfits) }
 }
 
-data SiteChange is Row { site: Name, name: Name, change: Change }
+spec fn was_found_to_fit(site: Name, base: Table) -> Bool {
+  any overrides_at(_, _, _) returned by_site {
+    by_site.get(site) is some(override) and throttle.fits(base, override)
+  }
+}
 
+fn save_base(edit tx: Tx, model: Name, base: Table) {
+  claim before db_group.key(values) { values.first() == some(model) }
+  claim if succeeds { db_group.update returned _ }
+
+  key = db_group.key([model])
+  _ = db_group.update(edit tx, key, BaseRows {}, BaseRows.tables, BaseRows.is_valid, rows => {
+    claim rows.holds(base)
+
+    rows = BaseRows.of(base)
+  })
+}
+
+fn overriding_sites(edit tx: Tx, owner: Owner) -> List<Name> {
+  claim if succeeds { Tx.all<Name> returned result }
+
+  tx.all<Name>("select distinct site from {owner.steps_at_every_site()} order by site")
+}
+
+// Each of the sites has to have an override.
 fn overrides_at(edit tx: Tx, owner: Owner, sites: [Name]) -> Map<Name, Override> {
-  steps = owner.steps_at_every_site().where("site = any({sites})")
-  var by_site = Map<Name, Override>()
-  for row in tx.all<SiteChange>("select * from {steps} order by site, name") {
-    by_site.get_or_insert(row.site, Map()).put(row.name, row.change)
+  claim if succeeds {
+    every site in sites { result.has(site) }
   }
 
+  claim if succeeds {
+    any Tx.all<SiteChange>(_, _) returned rows { stored.is_grouped(rows, result) }
+  }
+
+  steps = owner.steps_at_every_site().where("site = any({sites})")
+  by_site = stored.group_by_site(tx.all<SiteChange>("select * from {steps} order by site, name"))
+  if not sites.all(site => by_site.has(site)) { panic("a listed override wasn't read") }
   by_site
 }
 

@@ -124,6 +124,36 @@ pub spec fn OverrideRows.holds(self, override: Override) -> Bool {
     }
 }
 
+// One step of one of a model's overrides.
+pub data SiteChange is Row { site: Name, name: Name, change: Change }
+
+pub fn group_by_site(rows: [SiteChange]) -> Map<Name, Override> {
+  claim is_grouped(rows, result)
+
+  var by_site = Map<Name, Override>()
+  for at, row in rows {
+    invariant is_grouped(rows[..at], by_site)
+
+    by_site.get_or_insert(row.site, Map()).put(row.name, row.change)
+  }
+
+  by_site
+}
+
+// Whether no row is left out, and each change is a row's. A site has only one row for a step.
+pub spec fn is_grouped(rows: [SiteChange], by_site: Map<Name, Override>) -> Bool {
+  (every row in rows {
+    by_site.get(row.site) is some(override) and override.has(row.name)
+  })
+    and every site, override in by_site {
+      every name, change in override {
+        any row in rows {
+          row.site == site and row.name == name and row.change == change
+        }
+      }
+    }
+}
+
 // ## A site's table
 
 pub data SiteRows { base: BaseRows = BaseRows {}, override: OverrideRows = OverrideRows {} }
