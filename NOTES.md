@@ -2,11 +2,20 @@
 
 ## Open questions
 
-- **What should happen when a new base table doesn't fit a site's override?** The spec only speaks of
-  refusing overrides. The base table is refused, since dropping the override or leaving the site on the
-  old table would change its machines behind its back. So one site can hold up a model's owner. An owner
-  who doesn't manage that site learns that some override is in the way, and nothing else about it. The
-  admin can send the same table to see which site it is.
+- **May a model's owner find out the overrides at sites that they don't manage?** Today they can. A new
+  base table that doesn't fit a site's override is refused, since dropping the override or leaving the
+  site on the old table would change its machines behind its back. So one site can hold up an owner, and
+  the admin can send the same table to see which. The 409 doesn't name a hidden site, step or value, but
+  whether it comes depends on them:
+  - By trying tables, an owner can learn which steps are overridden somewhere, and the exact trips,
+    ceilings and gaps between trip and release that are in the way. Eleven tries found a ceiling of 1234.
+  - Where several sites override a step, the owner finds the tightest value on each side. That can show
+    that there's more than one override. They aren't told whose it is, but may well guess.
+  - A try that fits is really published, and reaches the fleet's machines. A refused one changes nothing,
+    and nothing limits how many they send.
+
+  The spec only speaks of refusing overrides, and of hiding them from searches. So make someone an owner
+  only if they may know those values.
 - **May an override add or remove steps?** Taken as no. It changes steps that the base table has.
 - **May an override be less careful than the base table,** with a later trip or a higher ceiling? Taken
   as yes, for "odd cooling", as long as the merged table keeps the rules.
@@ -24,7 +33,8 @@
 3. My override changes only the steps that I named, and only the values that I gave.
 4. A change that would break a site's table is refused and saves nothing, whether it's an override or a
    new base table, and even if both arrive at once. A refused override names the offending step.
-5. No search, count or page reveals or counts an override from a site that I don't manage.
+5. No search, count or page reveals or counts an override from a site that I don't manage. A refused
+   base table never names such a site or its steps, though the refusal itself tells (see above).
 6. Only a model's owners change its base table, and only a site's operators change its overrides.
 7. An agent's key fetches its own site's tables and does nothing else, and stops when it's revoked.
 

@@ -61,7 +61,9 @@ The admin counts as an owner of every model and an operator of every site.
 A table or an override that breaks a rule gets 422. The reply has the offending `step`, the `neighbor` that
 it clashes with if there is one, and a `code`: `ceiling_rises`, `trip_out_of_order`, `release_too_close`,
 `unknown_step` or `repeated_step`. A base table that an existing override wouldn't fit gets 409
-`breaks_override`, with the `site`, `step` and `problem` if you manage that site.
+`breaks_override`, with the `site`, `step` and `problem` if you manage that site. If you don't, the 409
+names nothing. But by seeing which tables get one, **an owner can work out the exact values of overrides at
+sites that they don't manage**. NOTES.md says how much that gives away.
 
 ## Searching
 

@@ -92,6 +92,11 @@ pub fn managed_sites(person: Person) -> sql.Rows<Sites> {
   sites.where("name in (select site_operator.site from {own})")
 }
 
+// Returns those of the sites that the person manages.
+pub fn managed_among(edit tx: Tx, person: Person, sites: [Name]) -> Set<Name> {
+  Set.of(tx.all<Name>("select name from {managed_sites(person)} where name = any({sites})"))
+}
+
 pub fn visible_operators(person: Person) -> sql.Rows<SiteOperators> {
   SiteOperators.rows().read_only().where("site in (select site.name from {managed_sites(person)})")
 }

@@ -59,8 +59,8 @@ test "each route keeps sites apart" {
   access_test.run(with_server, set_up_site, exceptions, read_rows: test_db.rows)
 }
 
-// A model's owner can tell, if it's in the way of their new base table. registry.tests shows how
-// little they learn.
+// A model's owner can tell, if it's in the way of their new base table. registry.tests shows what
+// they can learn from that.
 test "another site's operator can't tell that an override exists" {
   set_time_limit(5m)
   two_worlds.run(with_server, worlds => {

@@ -3,6 +3,7 @@ import error
 import json
 import server/http
 import ./throttle { Fault, Misfit, Problem }
+import ./names { Name }
 
 table explain(problem: Problem) -> Literal {
   :repeated_step     => `There is more than one step named {step}.`
@@ -18,8 +19,23 @@ pub fn of_fault(fault: Fault) -> error.Error {
   error.with_sentence(refusal, explain(fault.problem), names_in(fault))
 }
 
-// The 409 for a base table that an override doesn't fit, for someone who manages its site.
-pub fn of_misfit(misfit: Misfit) -> error.Error {
+// The 409 for a base table that some overrides don't fit. It describes the first whose site the
+// caller manages.
+pub fn of_misfits(misfits: [Misfit], managed: Set<Name>) -> error.Error {
+  visible = misfits.filter(misfit => managed.has(misfit.site))
+  of_misfit(visible.first() else return of_hidden_misfit())
+}
+
+// The 409 reads the same whichever other sites are in the way, and whatever is wrong at each. This
+// doesn't hide that the table was refused, which tells an owner a lot (see NOTES.md).
+pub proof fn hidden_misfits_change_no_refusal(one: [Misfit], other: [Misfit], managed: Set<Name>) {
+  require one.filter(misfit => managed.has(misfit.site))
+    == other.filter(misfit => managed.has(misfit.site))
+
+  claim identical(of_misfits(one, managed), of_misfits(other, managed))
+}
+
+fn of_misfit(misfit: Misfit) -> error.Error {
   error.with_sentence(
     error.conflict(code: "breaks_override"),
     `The override at {site} would no longer fit, at step {step}: {problem}.`,
@@ -27,8 +43,7 @@ pub fn of_misfit(misfit: Misfit) -> error.Error {
   )
 }
 
-// The same for anyone else. It takes nothing, so it can't say which site, which step or how many.
-pub fn of_hidden_misfit() -> error.Error {
+fn of_hidden_misfit() -> error.Error {
   error.conflict(
     "An override at a site that you don't manage would no longer fit. The admin can see which.",
     code: "breaks_override",

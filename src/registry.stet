@@ -20,9 +20,7 @@ pub fn publish(edit tx: Tx, owner: Owner, base: Table) {
 
   // It lists the sites that have an override, reads that of each one, and finds that it fits.
   claim if succeeds {
-    any overriding_sites(_, _) returned sites {
-      every site in sites { was_found_to_fit(site, base) }
-    }
+    any overriding_sites(_, _) returned sites { are_accounted_for(sites, base, []) }
   }
 
   // It's refused only if an override that it read doesn't fit.
@@ -30,6 +28,20 @@ pub fn publish(edit tx: Tx, owner: Owner, base: Table) {
     any overrides_at(_, _, _) returned by_site {
       any _, override in by_site { not throttle.fits(base, override) }
     }
+  }
+
+  // It doesn't stop at a hidden misfit, or an owner could tell when one came before their own.
+  claim before refusal_for(_, _, misfits) {
+    any overriding_sites(_, _) returned sites { are_accounted_for(sites, base, misfits) }
+  }
+
+  // Only `refusal_for` words a refusal, so no other can say more about an override.
+  claim if fails error.Error(failure) {
+    (any refusal_for(_, _, _) returned refusal { identical(refusal, failure) })
+      or save_base failed _
+      or overriding_sites failed _
+      or overrides_at failed _
+      or refusal_for failed _
   }
 
   // Saving comes first because it takes the model's lock. Otherwise a steady run of new overrides
@@ -42,7 +54,7 @@ pub fn publish(edit tx: Tx, owner: Owner, base: Table) {
   var done: Size = 0
   while done < sites.size {
     invariant done <= sites.size
-    invariant not misfits.is_empty() or every site in sites[..done] { was_found_to_fit(site, base) }
+    invariant are_accounted_for(sites[..done], base, misfits)
 
     batch = sites[done..].first_items(100)
     misfits.append(throttle.misfits(base, overrides_at(edit tx, owner, batch)))
@@ -52,9 +64,12 @@ pub fn publish(edit tx: Tx, owner: Owner, base: Table) {
   if not misfits.is_empty() { fail refusal_for(edit tx, owner.person, misfits) }
 }
 
-spec fn was_found_to_fit(site: Name, base: Table) -> Bool {
-  any overrides_at(_, _, _) returned by_site {
-    by_site.get(site) is some(override) and throttle.fits(base, override)
+// Whether each of the sites is a misfit, or has had its override read and found to fit.
+spec fn are_accounted_for(sites: [Name], base: Table, misfits: [Misfit]) -> Bool {
+  every site in sites {
+    (any misfit in misfits { misfit.site == site }) or any overrides_at(_, _, _) returned by_site {
+      by_site.get(site) is some(override) and throttle.fits(base, override)
+    }
   }
 }
 
@@ -92,11 +107,17 @@ fn overrides_at(edit tx: Tx, owner: Owner, sites: [Name]) -> Map<Name, Override>
   by_site
 }
 
-// Describes the first misfit that the person may see.
 fn refusal_for(edit tx: Tx, person: Person, misfits: [Misfit]) -> error.Error {
-  managed = Set.of(tx.all<Name>("select name from {access.managed_sites(person)}"))
-  visible = misfits.first_where(misfit => managed.has(misfit.site))
-  refusals.of_misfit(visible else return refusals.of_hidden_misfit())
+  claim if succeeds {
+    any access.managed_among(_, _, _) returned managed {
+      identical(result, refusals.of_misfits(misfits, managed))
+    }
+  }
+
+  refusals.of_misfits(
+    misfits,
+    access.managed_among(edit tx, person, misfits.map(each => each.site)),
+  )
 }
 
 // Fails with 404 if the model has none.

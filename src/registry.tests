@@ -193,6 +193,38 @@ test "an owner is only told about overrides at their own sites" {
   })
 }
 
+// This is a leak that NOTES.md owns up to. If it's ever closed, change that page and README.md.
+test "an owner can work out a hidden ceiling from which base tables are refused" {
+  with_fleet((Fleet { mo, ann, .. }) => {
+    _ = scenes.override(ann, "oslo", "x1", `{"hot":{"ceiling":1234}}`)
+    var fits = 800, too_high = 2001, tries = 0
+    while too_high - fits > 1 {
+      ceiling = (fits + too_high) / 2
+      status = scenes.publish(mo, "x1", [warm, hot, Step { ..critical, ceiling }]).status()
+      if status == 409 { too_high = ceiling } else { fits = ceiling }
+      tries += 1
+    }
+
+    expect fits == 1234 and tries <= 11
+
+    // Each guess that fitted was really published.
+    expect steps_in(ann.get("/sites/oslo/tables/x1"))[2].ceiling == 1234
+  })
+}
+
+test "an owner whose own override is in the way learns nothing of anyone else's" {
+  with_fleet((Fleet { admin, mo, ann, bo }) => {
+    _ = admin.put("/sites/oslo/operators/mo", "")
+    _ = scenes.override(ann, "oslo", "x1", `{"critical":{"ceiling":700}}`)
+    alone = scenes.publish(mo, "x1", [warm])
+    expect alone.status() == 409
+
+    // Lima is checked before Oslo.
+    _ = scenes.override(bo, "lima", "x1", `{"hot":{"ceiling":1500}}`)
+    expect scenes.publish(mo, "x1", [warm]).body == alone.body
+  })
+}
+
 // Each fits the tables as they were, but together they'd make the ceiling rise. `simulate` tries
 // them in many orders.
 test "of an override and a base table that clash and arrive at once, just one is saved" {

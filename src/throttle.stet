@@ -192,6 +192,18 @@ pub data Misfit { site: Name, fault: Fault }
 pub fn misfits(base: Table, by_site: Map<Name, Override>) -> List<Misfit> {
   claim result.is_empty() == every _, override in by_site { fits(base, override) }
 
+  // Whether a site is listed, and why, goes by its own override. So one that's shown says nothing
+  // of another site.
+  claim every site, override in by_site {
+    fits(base, override) or any misfit in result { misfit.site == site }
+  }
+
+  claim every misfit in result {
+    by_site.get(misfit.site) is some(override)
+      and override.has(misfit.fault.step)
+      and is_true_of(misfit.fault, base, override)
+  }
+
   var found = List<Misfit>()
   for site, override in by_site {
     _ = merge(base, override) catch fault { found.push(Misfit { site, fault }) }
