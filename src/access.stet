@@ -12,6 +12,7 @@ import server/tables
 import server/verbs
 import ./database { accounts }
 import ./names { Name }
+import ./throttle { Change }
 
 pub const admin_role = 1
 
@@ -150,6 +151,13 @@ OverrideSteps is tables.Shared { name = "override_step" }
 
 pub fn visible_overrides(person: Person) -> sql.Rows<Overrides> {
   Overrides.rows().read_only().where("site in (select site.name from {managed_sites(person)})")
+}
+
+pub data ChangedStep is sql.Row { model: Name, site: Name, name: Name, change: Change }
+
+// What each visible override changes. `Overrides` comes first so that its index by id can be used.
+pub fn visible_changes(person: Person) -> sql.Rows<ChangedStep> {
+  "select * from {visible_overrides(person)} join {OverrideSteps.rows()} using (model, site)"
 }
 
 pub data MergedStep is sql.Row {

@@ -3,9 +3,10 @@ import error
 import sql { Row }
 import server/db { Tx }
 import server/db_group
-import ./access { Operator, OverrideSteps, Owner, Person }
+import ./access { ChangedStep, Operator, OverrideSteps, Owner, Person }
 import ./names { Name }
 import ./refusals
+import ./shown { Sources }
 import ./stored { BaseRows, OverrideRows, SiteChange, SiteRows }
 import ./throttle { Change, Margin, Misfit, Override, Step, Table }
 
@@ -221,9 +222,65 @@ pub fn override(edit tx: Tx, at_site: sql.Rows<OverrideSteps>, model: Name) -> O
 
 // Returns the table that the site's machines use. Fails with 404 if the model has no base table.
 pub fn merged_table(edit tx: Tx, at_site: sql.Rows<OverrideSteps>, model: Name) -> Table {
+  claim before base_table(_, asked) { asked == model }
+  claim before override(_, _, asked) { asked == model }
+  claim if succeeds {
+    any base_table(_, _) returned base {
+      any override(_, _, _) returned changes {
+        result.margin == base.margin and result.steps == throttle.overlaid(base, changes)
+      }
+    }
+  }
+
   base = base_table(edit tx, model)
   changes = override(edit tx, at_site, model)
   throttle.merge(base, changes) catch _ { fail damaged(model) }
+}
+
+// ## Searches
+
+data ModelStep is Row { model: Name, margin: Margin, step: Step }
+
+// Loads what's needed to show these tables, each of which is a model and maybe a site.
+pub fn sources_of(edit tx: Tx, person: Person, wanted: [(Name, Name?)]) -> Sources {
+  claim if succeeds {
+    any access.managed_among(_, _, _) returned managed { result.managed == managed }
+  }
+
+  Sources {
+    managed: access.managed_among(edit tx, person, wanted.filter_map(((_, site)) => site)),
+    bases: base_tables(edit tx, wanted.map(((model, _)) => model)),
+    overrides: overrides_of(edit tx, person, wanted),
+  }
+}
+
+fn base_tables(edit tx: Tx, models: [Name]) -> Map<Name, Table> {
+  rows = tx.all<ModelStep>("""
+    select * from {access.base_tables()} join {access.base_steps()} using (model)
+    where model = any({models}) order by trip
+    """)
+  var bases = Map<Name, Table>()
+  for model, of_model in rows.group_by(row => row.model) {
+    steps = of_model.map(row => row.step)
+    bases[model] = Table(of_model[0].margin, steps) catch _ { fail damaged(model) }
+  }
+
+  bases
+}
+
+fn overrides_of(
+  edit tx: Tx,
+  person: Person,
+  wanted: [(Name, Name?)],
+) -> Map<(Name, Name), Override> {
+  ids = wanted.filter_map(((model, site)) => site.map(name => "{model}@{name}"))
+  changes = access.visible_changes(person).where("model || '@' || site = any({ids})")
+  var overrides = Map<(Name, Name), Override>()
+  for row in tx.all<ChangedStep>("select * from {changes}") {
+    overrides.get_or_insert((row.model, row.site), Map()).put(row.name, row.change)
+  }
+
+  overrides
 }
 
 // Only another program's writes can cause this. A machine is better off with no answer than with a

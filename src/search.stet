@@ -11,8 +11,9 @@ import server/row
 import server/slots
 import server/verbs { Verbs }
 import ./access { Person }
+import ./names { Name }
+import ./registry
 import ./table_routes { TableView }
-import ./throttle { Step }
 
 pub fn add_routes(edit router: http.Router<Text>) {
   router.read("GET /tables", search_tables)
@@ -31,7 +32,7 @@ fn search_steps(person: Person, search: Search, paging: Paging) -> Response {
 // Hidden overrides are left out of these rows, so no filter, order or count can reach one. A
 // table's id is made of names, since a serial number would tell how many others there are.
 
-data TableRow is Row { id: Text, model: Text, site: Text?, margin: Int }
+data TableRow is Row { id: Text, model: Name, site: Name?, margin: Int }
 
 fn table_rows(person: Person) -> sql.Rows<TableRow> {
   """
@@ -177,27 +178,42 @@ fn find_steps(edit tx: Tx, query: Query, wanted: PageRequest) -> Results<StepRow
   Results { items: page.items, next: page.next, total: count(edit tx, query) }
 }
 
-data StepOfTable is Row { table_id: Text, step: Step }
-
 fn find_tables(
   edit tx: Tx,
   person: Person,
   query: Query,
   wanted: PageRequest,
 ) -> Results<TableView> {
+  claim if succeeds {
+    any registry.sources_of(_, _, _) returned sources {
+      every item in result.items {
+        sources.may_show(item.model, item.site, item.margin, item.steps)
+      }
+    }
+  }
+
+  // They're the tables that the database found, in its order.
+  claim if succeeds {
+    any Query.page_in<TableRow>(_, _, _, _) returned page {
+      result.items.size == page.items.size and every at, found in page.items {
+        result.items[at].model == found.model and result.items[at].site == found.site
+      }
+    }
+  }
+
   page = query.page_in<TableRow>(edit tx, wanted)
-  ids = page.items.map(found => found.id)
-  steps = tx.all<StepOfTable>(
-    "select * from {step_rows(person)} where table_id = any({ids}) order by trip"
-  )
-  items = page.items.map(found => TableView {
-    model: found.model,
-    site: found.site,
-    margin: found.margin,
-    steps: steps.filter(each => each.table_id == found.id).map(each => each.step),
-  })
+  sources = registry.sources_of(edit tx, person, page.items.map(found => (found.model, found.site)))
+  var items = List<TableView>()
+  for TableRow { model, site, .. } in page.items {
+    items.push(table_routes.view(model, site, sources.table(model, site) else fail unshowable()))
+  }
 
   Results { items, next: page.next, total: count(edit tx, query) }
+}
+
+// Only a bug in the SQL or another program's writes can cause this.
+fn unshowable() -> error.Error {
+  error.other("a search found a table that's hidden, or whose stored rows break the rules")
 }
 
 fn count(edit tx: Tx, query: Query) -> Int { row.required(tx.one<Int>(query.select_count())) }

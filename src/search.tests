@@ -1,7 +1,10 @@
 import json
 import tasks
+import server/db
 import server/scenarios { Reply }
+import server/test_db
 import ./scenes { Fleet, critical, hot, override, publish, warm }
+import ./throttle { Step }
 
 with scenarios
 
@@ -21,8 +24,10 @@ fn with_overrides(scene: fn(Fleet)) {
   })
 }
 
+data FoundTable is json.Json { model: Text, site: Text? }
+
 fn tables_in(reply: Reply) -> Text {
-  found = json.decode<List<TableView>>(reply.json_at("items"))
+  found = json.decode<List<FoundTable>>(reply.json_at("items"))
   found.map(each => "{each.model}:{each.site else "base"}").join(" ")
 }
 
@@ -103,6 +108,22 @@ test "no filter reaches an override at someone else's site, or at one that the c
     expect tables_in(ann.get("/tables")) == "x1:base x1:oslo x2:base"
     _ = admin.delete("/sites/oslo/operators/ann")
     for person in [ann, mo] { expect tables_in(person.get("/tables")) == "x1:base x2:base" }
+  })
+}
+
+fn break_override_at_lima() {
+  with db.Pool = db.new_pool(), db.Db = test_db.of_scene() {
+    db.transaction(tx => tx.execute("update override_step set ceiling = 9000 where site = 'lima'"))
+  }
+}
+
+test "a table that another program has broken isn't shown, and other sites can't tell" {
+  with_overrides((Fleet { ann, bo, .. }) => {
+    before = ann.get("/tables").body
+    break_override_at_lima()
+    expect bo.get("/tables").status() == 500
+    expect tables_in(scenes.search(bo, "/tables", "site = null")) == "x1:base x2:base"
+    expect ann.get("/tables").body == before
   })
 }
 

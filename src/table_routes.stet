@@ -21,11 +21,22 @@ pub fn add_routes(edit router: http.Router<Text>) {
   })
 }
 
-// A table as it's sent. A base table has no site.
-pub data TableView { model: Text, site: Text?, margin: Int, steps: List<Step> }
+// A table as it's sent, by any route. A base table has no site.
+pub type TableView {
+  pub readonly model: Name,
+  pub readonly site: Name?,
+  pub readonly margin: Int,
+  pub readonly steps: List<Step>,
+}
+  // allow(slow-guard): it's only written, so nothing ever tests this.
+  claim throttle.keeps_rules(@margin, @steps)
+
 pub TableView is Json { writes_null = true }
 
 pub fn view(model: Name, site: Name?, shown: Table) -> TableView {
+  claim result.model == model and result.site == site
+  claim result.margin == shown.margin and result.steps == shown.steps
+
   TableView { model, site, margin: shown.margin, steps: shown.steps }
 }
 
@@ -40,6 +51,12 @@ fn show_base(_: Person, edit tx: Tx, model: Name) -> TableView {
 }
 
 fn publish(owner: Owner, edit tx: Tx, new: NewTable) -> TableView {
+  claim if succeeds {
+    any registry.publish(_, _, base) returned _ {
+      base.margin == new.margin and base.steps == new.steps
+    }
+  }
+
   base = Table(new.margin, new.steps) catch fault { fail refusals.of_fault(fault) }
   registry.publish(edit tx, owner, base)
   view(owner.model, none, base)
@@ -62,6 +79,12 @@ fn show_override(operator: Operator, edit tx: Tx, model: Name) -> OverrideView {
 }
 
 fn file_override(operator: Operator, edit tx: Tx, model: Name, new: NewOverride) -> TableView {
+  claim if succeeds {
+    any registry.file_override(_, _, filed_for, filed) returned merged {
+      filed_for == model and identical(filed, new.steps) and result.steps == merged.steps
+    }
+  }
+
   view(model, operator.site, registry.file_override(edit tx, operator, model, new.steps))
 }
 
