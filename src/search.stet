@@ -13,6 +13,7 @@ import server/verbs { Verbs }
 import ./access { Person }
 import ./names { Name }
 import ./registry
+import ./shown { FoundStep }
 import ./table_routes { TableView }
 
 pub fn add_routes(edit router: http.Router<Text>) {
@@ -43,22 +44,7 @@ fn table_rows(person: Person) -> sql.Rows<TableRow> {
     """
 }
 
-data StepRow {
-  table_id: Text,
-  model: Text,
-  site: Text?,
-  margin: Int,
-  name: Text,
-  trip: Int,
-  release: Int,
-  ceiling: Int,
-  overridden: Bool,
-}
-
-StepRow is Row
-StepRow is Json { writes_null = true }
-
-fn step_rows(person: Person) -> sql.Rows<StepRow> {
+fn step_rows(person: Person) -> sql.Rows<FoundStep> {
   """
     select model as table_id, model, null as site, margin, name, trip, release, ceiling,
       false as overridden
@@ -158,10 +144,16 @@ pub fn validate(person: Person, subject: Subject, search: Search) {
 // A search may hold a database connection for seconds. Only a few run at once, so that there are
 // always some left for the agents.
 pub fn run(person: Person, subject: Subject, search: Search, paging: Paging) -> Response {
+  // The reply is a page that one of these two has checked.
+  claim before http.json(_, body) {
+    (any find_tables(_, _, _, _) returned tables { body == json.encode(tables) })
+      or any find_steps(_, _, _, _) returned steps { body == json.encode(steps) }
+  }
+
   query = build(person, subject, search)
   found = slots.run_when_free("searches", () => 4, 20s, () => db.snapshot(tx => match subject {
     :tables => json.encode(find_tables(edit tx, person, query, paging.page()))
-    :steps => json.encode(find_steps(edit tx, query, paging.page()))
+    :steps => json.encode(find_steps(edit tx, person, query, paging.page()))
   }))
 
   http.json(200, found else fail error.new(429, "Too many searches are running.", code: "busy"))
@@ -173,8 +165,25 @@ Results<T: Json> is Json
 
 pub type Paging = owned.Wanted<100>
 
-fn find_steps(edit tx: Tx, query: Query, wanted: PageRequest) -> Results<StepRow> {
-  page = query.page_in<StepRow>(edit tx, wanted)
+fn find_steps(
+  edit tx: Tx,
+  person: Person,
+  query: Query,
+  wanted: PageRequest,
+) -> Results<FoundStep> {
+  claim if succeeds {
+    any registry.sources_of(_, _, _) returned sources {
+      every item in result.items { sources.may_show_step(item) }
+    }
+  }
+
+  claim if succeeds {
+    any Query.page_in<FoundStep>(_, _, _, _) returned page { result.items == page.items }
+  }
+
+  page = query.page_in<FoundStep>(edit tx, wanted)
+  sources = registry.sources_of(edit tx, person, page.items.map(found => (found.model, found.site)))
+  if not sources.confirm(page.items) { fail unshowable() }
   Results { items: page.items, next: page.next, total: count(edit tx, query) }
 }
 
@@ -213,7 +222,7 @@ fn find_tables(
 
 // Only a bug in the SQL or another program's writes can cause this.
 fn unshowable() -> error.Error {
-  error.other("a search found a table that's hidden, or whose stored rows break the rules")
+  error.other("a search found something that's hidden, or that no merged table has")
 }
 
 fn count(edit tx: Tx, query: Query) -> Int { row.required(tx.one<Int>(query.select_count())) }

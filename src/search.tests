@@ -32,7 +32,7 @@ fn tables_in(reply: Reply) -> Text {
 }
 
 fn steps_in(reply: Reply) -> Text {
-  found = json.decode<List<StepRow>>(reply.json_at("items"))
+  found = json.decode<List<FoundStep>>(reply.json_at("items"))
   found.map(each => "{each.table_id}/{each.name}").join(" ")
 }
 
@@ -119,11 +119,13 @@ fn break_override_at_lima() {
 
 test "a table that another program has broken isn't shown, and other sites can't tell" {
   with_overrides((Fleet { ann, bo, .. }) => {
-    before = ann.get("/tables").body
+    path = each("/tables", "/steps")
+    before = ann.get(path).body
     break_override_at_lima()
-    expect bo.get("/tables").status() == 500
+    expect bo.get(path).status() == 500
+    expect scenes.search(bo, path, "site = null").status() == 200
     expect tables_in(scenes.search(bo, "/tables", "site = null")) == "x1:base x2:base"
-    expect ann.get("/tables").body == before
+    expect ann.get(path).body == before
   })
 }
 

@@ -14,3 +14,36 @@ test "a site that isn't managed has no table, even if its override was loaded" {
   sources.managed.add("oslo")
   expect sources.table("x1", "oslo")?.steps == [Step { ..warm, ceiling: 1500 }]
 }
+
+test "a step is confirmed only if it's just as the merge has it" {
+  var sources = Sources { managed: Set(), bases: Map(), overrides: Map() }
+  sources.managed.add("oslo")
+  sources.bases["x1"] = Table(50, [warm])
+  sites: List<Name> = ["oslo", "lima"]
+  for site in sites {
+    sources.overrides[("x1", site)] = Map.of_pairs([("warm", Change { ceiling: 1500 })])
+  }
+
+  found = FoundStep {
+    table_id: "x1@oslo",
+    model: "x1",
+    site: "oslo",
+    margin: 50,
+    name: "warm",
+    trip: 700,
+    release: 650,
+    ceiling: 1500,
+    overridden: true,
+  }
+
+  expect sources.confirm([found])
+  for wrong in [
+    FoundStep { ..found, site: "lima" },
+    FoundStep { ..found, site: none },
+    FoundStep { ..found, ceiling: 3000 },
+    FoundStep { ..found, margin: 0 },
+    FoundStep { ..found, overridden: false },
+  ] {
+    expect not sources.confirm([found, wrong])
+  }
+}
