@@ -1,7 +1,7 @@
 // Sends the server a long run of random changes, and compares it with a plain model of the spec.
 import json
 import random { Rng }
-import server/scenarios
+import server/scenarios { TestClient }
 import ./scenes { Fleet, steps_in }
 import ./throttle { Change, Override, Step }
 
@@ -9,7 +9,7 @@ with scenarios
 
 const sites: List<Text> = ["oslo", "lima"]
 
-data Model { margin: Int, base: List<Step>, overrides: Map<Text, Override> = Map() }
+data Model { name: Text, margin: Int, base: List<Step>, overrides: Map<Text, Override> = Map() }
 
 fn Model.steps_at(self, site: Str) -> List<Step> {
   var steps = copy @base
@@ -73,7 +73,7 @@ fn publish_one(edit rng: Rng, edit model: Model, fleet: Fleet) -> Int {
     409
   }
 
-  expect scenes.publish(fleet.mo, "x1", next.base, next.margin).status() == expected
+  expect scenes.publish(fleet.mo, model.name, next.base, next.margin).status() == expected
   if expected == 200 { model = next }
   expected
 }
@@ -83,21 +83,21 @@ fn override_one(edit rng: Rng, edit model: Model, fleet: Fleet, site: Str) -> In
   changes = random_override(edit rng)
   next.overrides[site] = changes
   expected = if changes.is_empty() { 400 } else if next.is_sound_at(site) { 200 } else { 422 }
-  expect scenes.override(fleet.admin, site, "x1", json.encode(changes)).status() == expected
+  expect scenes.override(fleet.admin, site, model.name, json.encode(changes)).status() == expected
   if expected == 200 { model = next }
   expected
 }
 
 fn withdraw_one(edit model: Model, fleet: Fleet, site: Str) -> Int {
   expected = if model.overrides.swap_remove(site) is none { 404 } else { 204 }
-  expect fleet.admin.delete("/sites/{site}/overrides/x1").status() == expected
+  expect fleet.admin.delete("/sites/{site}/overrides/{model.name}").status() == expected
   expected
 }
 
 fn expect_to_match(model: Model, fleet: Fleet) {
   for site in sites {
     expected = model.steps_at(site)
-    expect steps_in(fleet.admin.get("/sites/{site}/tables/x1")) == expected
+    expect steps_in(fleet.admin.get("/sites/{site}/tables/{model.name}")) == expected
 
     found = scenes.search(fleet.admin, "/steps", "site = '{site}'").json_at("items")
     expect json.decode<List<Step>>(found) == if model.overrides.has(site) { expected } else { [] }
@@ -108,7 +108,7 @@ test "what's accepted, fetched and found follows a plain model" {
   set_time_limit(5m)
   scenes.with_fleet(fleet => {
     var rng = random.new(2027), seen = Set<Text>()
-    var model = Model { margin: 50, base: [scenes.warm, scenes.hot, scenes.critical] }
+    var model = Model { name: "x1", margin: 50, base: [scenes.warm, scenes.hot, scenes.critical] }
     for _ in 0..300 {
       site = sites[rng.below(2)]
       _ = seen.add(match rng.below(5) {
@@ -126,4 +126,201 @@ test "what's accepted, fetched and found follows a plain model" {
       expect seen.has(outcome)
     }
   })
+}
+
+// ## What each person finds
+
+data PlainStep is json.Json {
+  table_id: Text,
+  site: Text?,
+  margin: Int,
+  name: Text,
+  trip: Int,
+  release: Int,
+  ceiling: Int,
+  overridden: Bool,
+}
+
+data PlainTable is json.Json { model: Text, site: Text?, margin: Int, steps: List<Step> }
+
+fn PlainTable.id(self) -> Text {
+  if @site is some(site) { "{@model}@{site}" } else { @model }
+}
+
+// Every table that someone who manages these sites may see, with its steps as a search has them.
+fn visible_tables(models: [Model], managed: Set<Text>) -> List<(PlainTable, List<PlainStep>)> {
+  var found = List<(PlainTable, List<PlainStep>)>()
+  for model in models {
+    var places: List<Text?> = [none]
+    for site in managed {
+      if model.overrides.has(site) { places.push(site) }
+    }
+
+    for site in places {
+      steps = model.steps_at(site else "no site")
+      shown = PlainTable { model: model.name, site, margin: model.margin, steps }
+      found.push(
+        (
+          shown,
+          steps.map(step => PlainStep {
+            table_id: shown.id(),
+            site,
+            margin: model.margin,
+            name: step.name,
+            trip: step.trip,
+            release: step.release,
+            ceiling: step.ceiling,
+            overridden: model.overrides.get(site else "no site")?.get(step.name) is not none,
+          }),
+        )
+      )
+    }
+  }
+
+  found
+}
+
+type Condition =
+  | anything
+  | changed
+  | at_lima
+  | not_at_oslo
+  | trip_from(Int)
+  | release_below(Int)
+  | ceiling_is(Int)
+
+fn random_condition(edit rng: Rng) -> Condition {
+  match rng.below(7) {
+    0 => :anything
+    1 => :changed
+    2 => :at_lima
+    3 => :not_at_oslo
+    4 => :trip_from(700 + rng.below(13))
+    5 => :release_below(696 + rng.below(13))
+    else => :ceiling_is(1994 + rng.below(10))
+  }
+}
+
+fn Condition.filter(self) -> Text {
+  match self {
+    :anything => "true"
+    :changed => "overridden"
+    :at_lima => "site = 'lima'"
+    :not_at_oslo => "site != 'oslo'"
+    :trip_from(trip) => "trip >= {trip}"
+    :release_below(release) => "release < {release}"
+    :ceiling_is(ceiling) => "ceiling = {ceiling}"
+  }
+}
+
+fn Condition.holds_of(self, step: PlainStep) -> Bool {
+  match self {
+    :anything => true
+    :changed => step.overridden
+    :at_lima => step.site == "lima"
+    :not_at_oslo => step.site != "oslo"
+    :trip_from(trip) => step.trip >= trip
+    :release_below(release) => step.release < release
+    :ceiling_is(ceiling) => step.ceiling == ceiling
+  }
+}
+
+// Follows a search to its end. Each page has to be as full as it can be, and to have the total.
+fn expect_pages<T: json.Json + Equal + Owned>(
+  person: TestClient,
+  path: Str,
+  filter: Str,
+  sort: Str,
+  size: Int,
+  expected: [T],
+) {
+  var after = "", done: Size = 0
+  loop {
+    page = scenes.search(person, path, filter, sort, "&limit={size}&after={after}")
+    items = json.decode<List<T>>(page.json_at("items"))
+    expect items == expected[done..].first_items(size) and page.int_at("total") == expected.size
+    done += items.size
+    expect page.body.contains(`"next"`) == (done < expected.size)
+    if done == expected.size { return }
+    after = page.text_at("next")
+  }
+}
+
+fn expect_searches_to_match(
+  edit rng: Rng,
+  models: [Model],
+  person: TestClient,
+  managed: Set<Text>,
+) {
+  visible = visible_tables(models, managed)
+  wanted = random_condition(edit rng)
+  steps = visible.flat_map(((_, rows)) => rows.filter(row => wanted.holds_of(row)))
+  by_ceiling = steps.sorted_by(row => (-row.ceiling, row.table_id[..], row.name[..]))
+  expect_pages(
+    person,
+    "/steps",
+    wanted.filter(),
+    "-ceiling,table_id,name",
+    3 + rng.below(6),
+    by_ceiling,
+  )
+
+  is_negated = rng.below(3) == 0
+  filter = "{if is_negated { "not " } else { "" }}steps.any({wanted.filter()})"
+  tables = visible
+    .filter(((_, rows)) => rows.any(row => wanted.holds_of(row)) != is_negated)
+    .map(((shown, _)) => shown)
+  by_trip = tables.sorted_by(shown => (shown.steps[0].trip, shown.id()))
+  expect_pages(person, "/tables", filter, "steps.trip,id", 1 + rng.below(3), by_trip)
+}
+
+// The two models' steps have the same names, so that a statement which mixes them up is noticed.
+test "each person's results, counts and pages follow the model, as they gain and lose sites" {
+  set_time_limit(5m)
+  scenes.with_fleet(fleet => {
+    var rng = random.new(each(0..3)), models = List<Model>(), hidden_count = 0
+    for name in ["x1", "x2"] {
+      base = [Step { name: "s0", trip: 700, release: 690, ceiling: 2000 }]
+      for path in ["/models/{name}", "/models/{name}/owners/mo"] { _ = fleet.admin.put(path, "") }
+      expect scenes.publish(fleet.mo, name, base, margin: 0).status() == 200
+      models.push(Model { name, margin: 0, base })
+    }
+
+    people = [fleet.ann, fleet.bo, fleet.mo, fleet.admin]
+    var managed: List<Set<Text>> = [Set.of(sites[..1]), Set.of(sites[1..]), Set(), Set.of(sites)]
+    for _ in 0..120 {
+      (site, which, who) = (sites[rng.below(2)], rng.below(2), rng.below(3))
+      match rng.below(10) {
+        0 | 1 | 2 => _ = publish_one(edit rng, edit models[which], fleet)
+        3 => _ = withdraw_one(edit models[which], fleet, site)
+        4 => toggle_operator(fleet, people[who], edit managed[who], site)
+        else => _ = override_one(edit rng, edit models[which], fleet, site)
+      }
+
+      for model in models {
+        expect steps_in(fleet.admin.get("/sites/{site}/tables/{model.name}"))
+          == model.steps_at(site)
+      }
+
+      asker = rng.below(4)
+      expect_searches_to_match(edit rng, models, people[asker], managed[asker])
+      if models.any(model => model.overrides.any((at, _) => not managed[asker].has(at))) {
+        hidden_count += 1
+      }
+    }
+
+    // Many of the searches had something to hide.
+    expect hidden_count >= 20
+  })
+}
+
+fn toggle_operator(fleet: Fleet, person: TestClient, edit managed: Set<Text>, site: Str) {
+  path = "/sites/{site}/operators/{person.name}"
+  if managed.has(site) {
+    _ = managed.swap_remove(site)
+    expect fleet.admin.delete(path).status() == 204
+  } else {
+    _ = managed.add(site)
+    expect fleet.admin.put(path, "").status() == 204
+  }
 }
