@@ -1,7 +1,7 @@
 import json
 import tasks
 import server/db
-import server/scenarios { Reply }
+import server/scenarios { Reply, TestClient }
 import server/test_db
 import ./scenes { Fleet, critical, hot, override, publish, warm }
 import ./throttle { Step }
@@ -108,6 +108,55 @@ test "no filter reaches an override at someone else's site, or at one that the c
     expect tables_in(ann.get("/tables")) == "x1:base x1:oslo x2:base"
     _ = admin.delete("/sites/oslo/operators/ann")
     for person in [ann, mo] { expect tables_in(person.get("/tables")) == "x1:base x2:base" }
+  })
+}
+
+// Postgres may try a filter on a row before it hides that row. So these are aimed at Rome's values,
+// and several are ones that SQL could fail on.
+const probes: List<Text> = [
+  "site = 'rome'",
+  "site != 'oslo'",
+  "site like 'ro%\\\\'",
+  "site like 'rom\\\\'",
+  "table_id contains '@r'",
+  "table_id > 'x1@p'",
+  "ceiling = 1234",
+  "ceiling in (1234, 9223372036854775807)",
+  "ceiling > 1233.5 and ceiling < 99999999999999999999999999.5",
+  "not (overridden and trip != 901)",
+  "release < trip and overridden",
+]
+
+// `cursors` are the admin's, and point at Rome's rows.
+fn probe(person: TestClient, cursors: [(Str, Text)]) -> List<Text> {
+  var replies = List<Reply>()
+  for filter in probes {
+    replies.push(scenes.search(person, "/steps", filter, "-overridden,ceiling", "&limit=2"))
+    for through_steps in ["steps.any({filter})", "not steps.any({filter})"] {
+      replies.push(scenes.search(person, "/tables", through_steps, "-steps.release", "&limit=1"))
+    }
+  }
+
+  for (path, after) in cursors { replies.push(person.get("{path}&after={after}")) }
+  replies.map(reply => {
+    expect reply.status() == 200
+    reply.body
+  })
+}
+
+test "no odd filter or borrowed cursor tells an operator or an owner that an override is there" {
+  with_overrides((Fleet { admin, mo, ann, .. }) => {
+    _ = admin.put("/sites/rome", "")
+    _ = override(admin, "rome", "x1", `{"hot":{"trip":901,"release":-5,"ceiling":1234}}`)
+    cursors = ["/steps?limit=1&sort=-site,ceiling", "/tables?limit=1&sort=-site"].map(path => {
+      (path, admin.get("{path}&filter=site%3D'rome'%20or%20site%3D'oslo'").text_at("next"))
+    })
+
+    people = [ann, mo, admin]
+    with_rome = people.map(person => probe(person, cursors))
+    expect admin.delete("/sites/rome/overrides/x1").status() == 204
+    without = people.map(person => probe(person, cursors))
+    expect with_rome[..2] == without[..2] and with_rome[2] != without[2]
   })
 }
 
