@@ -255,3 +255,33 @@ test "a step can't be both dropped and overridden at once" {
     expect statuses == [200, 422] or statuses == [409, 200]
   })
 }
+
+// A base table is written before it's checked, so only the rollback keeps a refused one out.
+test "whatever fails, a refused base table isn't saved, and an override is saved whole or not at all" {
+  set_time_limit(5m)
+  with_server(() => {
+    admin = log_in("admin")
+    for path in ["/models/x1", "/sites/oslo"] { _ = admin.put(path, "") }
+    _ = scenes.publish(admin, "x1", [warm, hot])
+    before = steps_in(scenes.override(admin, "oslo", "x1", `{"hot":{"ceiling":2500}}`))
+
+    // The base table fits neither override, so it has to be refused in any order.
+    (published, filed) = simulate(
+      () => (
+        scenes.publish(admin, "x1", [Step { ..warm, trip: 800, ceiling: 2200 }, hot]),
+        scenes.override(
+          admin,
+          "oslo",
+          "x1",
+          `{"warm":{"ceiling":1200},"hot":{"trip":750,"release":0,"ceiling":1000}}`,
+        ),
+      )
+    )
+
+    expect published.end is not :status(200)
+    expect steps_in(admin.get("/models/x1/table")) == [warm, hot]
+    after = [Step { ..warm, ceiling: 1200 }, Step { ..hot, trip: 750, release: 0, ceiling: 1000 }]
+    now = steps_in(admin.get("/sites/oslo/tables/x1"))
+    expect now == after or (now == before and filed.end is not :status(200))
+  })
+}
