@@ -82,3 +82,14 @@ with server() as admin, ThreadPoolExecutor(4) as pool:
         time.sleep(0.2)
         timed("fetch among 24 searches", agent.ok, "GET", f"/agent/tables/{model}")
         assert all(each.result()["total"] == found["total"] for each in searches)
+
+    # A page is checked against the whole table of each row, so this one loads the most that any can.
+    models = [longest("other", n) for n in range(100)]
+    for other in models:
+        admin.ok("PUT", f"/models/{other}")
+        admin.ok("PUT", f"/models/{other}/table", {"margin": 1, "steps": steps})
+        admin.ok("PUT", f"/sites/{sites[0]}/overrides/{other}", {"steps": changes})
+    of_others = "model starts_with 'other' and site != null"
+    found = search("/steps", filter=f"{of_others} and ceiling = 999999")
+    assert [(each["model"], each["trip"]) for each in found["items"]] == [(other, 99_900) for other in models]
+    assert [each["steps"] for each in search("/tables", filter=of_others)["items"]] == [merged] * 100
