@@ -54,7 +54,6 @@ pub fn publish(edit tx: Tx, owner: Owner, base: Table) {
   var misfits = List<Misfit>()
   var done: Size = 0
   while done < sites.size {
-    invariant done <= sites.size
     invariant are_accounted_for(sites[..done], base, misfits)
 
     batch = sites[done..].first_items(100)

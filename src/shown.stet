@@ -63,6 +63,8 @@ pub fn Sources.confirm(self, steps: [FoundStep]) -> Bool {
   claim result == every found in steps { @may_show_step(found) }
 
   by_table = steps.group_by(found => (found.model, found.site))
+
+  // Each step is in its own table's group, so none goes unchecked.
   prove every found in steps {
     by_table.get((found.model, found.site)) is some(same) and same.has(found)
   }

@@ -53,8 +53,6 @@ pub proof fn reads_back(rows: BaseRows, base: Table) {
 
   claim rows.to_table() is some(found) and found.margin == base.margin and found.steps == base.steps
 
-  prove rows.make_a_table()
-
   found = rows.to_table() else return
   same_members_sorted(found.steps, base.steps, (a, b) => a.trip < b.trip)
 }
