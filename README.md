@@ -82,30 +82,48 @@ goes by a table's lowest value, or with a minus sign by its highest.
 
 ## What's proved, and what isn't
 
-**Proved,** for every input, in src/throttle.stet:
-- In every table that's built or merged, trips strictly increase, the ceiling never rises, and each release
-  is at least the margin below its trip. So of two temperatures that have each tripped a step, the hotter
-  never gets the higher ceiling.
+A proof can't see what a SQL statement returns or changes. So each one below starts from the rows that
+were read, or ends at the rows that are handed over to be saved.
+
+**Proved of tables,** for every input (src/throttle.stet):
+- In every table that's built, merged or sent, trips strictly increase, the ceiling never rises, and each
+  release is at least the margin below its trip. So of two temperatures that have each tripped a step, the
+  hotter never gets the higher ceiling.
 - A merge takes the values that the override gives, and leaves every other value and step as it was.
 - Building or merging refuses only a table that would break those rules, or that repeats a step's name or
   overrides a step that isn't there. A refused merge names a step that's in the override and really has
-  that problem.
+  that problem. Putting that in the 422 is only tested.
 - Neither can crash.
 
-It's also proved that a base table is only published if each override that was read for the check fits it.
-Finding and reading those overrides is only tested.
+**Proved of changes** (src/registry.stet and src/stored.stet):
+- The override that's saved is exactly the one that was sent and merged, with nothing left of the last one.
+  It's accepted if it fits the base table, and only then.
+- No change to a site alters the base table, or leaves that site's rows breaking a rule. The compiler
+  refuses a function that writes to the database unless src/main.stet lists it.
+- The base table that's saved is exactly the one that was sent and checked. It's published only once the
+  override of each site in the database's list has been read and found to fit, and gets `breaks_override`
+  only if one doesn't. That the list and the rows are complete is only tested.
+- That 409 reads the same whichever unmanaged sites are in the way, and whatever is wrong at each. Whether
+  it comes at all isn't hidden, and **gives away those overrides' values** (see NOTES.md).
 
-**Checked on every fetch:** the stored rows are merged again by the proved code. If another program has
-made them break a rule, the agent gets 500 and not a bad table.
+**Checked on every fetch and search,** by checks that are proved to be made (src/shown.stet). If one fails,
+as when another program has broken the stored rows, the caller gets 500 and not a bad or a hidden table.
+- A fetched table is merged from the stored rows by the proved code, and so is each table that a search
+  shows. Each step that a search shows has the values that such a merge gives it.
+- Each table or step on a page is a base table's, or is from a site that a second query has found among the
+  caller's.
 
 **Only tested:**
-- Saving, loading and sending tables, and that a refused change saves nothing. A run of random changes is
-  compared with a plain model.
+- Which tables and steps a search matches, their order, the `total` and where the pages end. SQL works
+  those out, with its own merging. src/access.stet gives it only the overrides of the caller's sites, and
+  tests compare each person's pages with a plain model, and outsiders' replies with and without a hidden
+  override. How long a search or a publish takes isn't hidden.
+- Who owns or manages what, who may call what, and agents' keys. The checks above trust the one rule for
+  who manages a site.
+- The statements that save and load tables, and that a refused change saves nothing. Runs of random changes
+  are compared with a plain model, and two changes are tried with simulated crashes and lost replies.
 - That an override and a base table which clash can't both be saved at once, in simulation and through two
   real copies of the server.
-- Searches, whose SQL does its own merging, and that their results, counts and pages leave out other sites'
-  overrides. How long a search takes isn't hidden.
-- Who may call what, and agents' keys.
 - Size. With 100 steps overridden at each of 1,000 sites, a fetch took 10 ms, publishing 0.4 s, a search of
   every step 0.5 to 2 s, and one that mentions `steps` six times 12 s. Such searches are faster with
-  Postgres's `jit` off.
+  Postgres's `jit` off. Checking a page of steps adds about 5 ms, and at most about 0.1 s.
