@@ -98,16 +98,16 @@ were read, or ends at the rows that are handed over to be saved.
 **Proved of changes** (src/registry.stet and src/stored.stet):
 - The override that's saved is exactly the one that was sent and merged, with nothing left of the last one.
   It's accepted if it fits the base table, and only then.
-- No change to a site alters the base table, or leaves that site's rows breaking a rule. The compiler
-  refuses a function that writes to the database unless src/main.stet lists it.
+- No change to a site alters the base table, or leaves that site's rows breaking a rule. Apart from the
+  library's writes, such as of accounts and keys, the compiler refuses any that src/main.stet doesn't list.
 - The base table that's saved is exactly the one that was sent and checked. It's published only once the
   override of each site in the database's list has been read and found to fit, and gets `breaks_override`
   only if one doesn't. That the list and the rows are complete is only tested.
 - That 409 reads the same whichever unmanaged sites are in the way, and whatever is wrong at each. Whether
   it comes at all isn't hidden, and **gives away those overrides' values** (see NOTES.md).
 
-**Checked on every fetch and search,** by checks that are proved to be made (src/shown.stet). If one fails,
-as when another program has broken the stored rows, the caller gets 500 and not a bad or a hidden table.
+**Checked on every fetch and search,** by checks that are proved to be made. If one fails, as when another
+program has broken the stored rows, the caller gets 500 and not a bad or a hidden table.
 - A fetched table is merged from the stored rows by the proved code, and so is each table that a search
   shows. Each step that a search shows has the values that such a merge gives it.
 - Each table or step on a page is a base table's, or is from a site that a second query has found among the
@@ -126,4 +126,4 @@ as when another program has broken the stored rows, the caller gets 500 and not 
   real copies of the server.
 - Size. With 100 steps overridden at each of 1,000 sites, a fetch took 10 ms, publishing 0.4 s, a search of
   every step 0.5 to 2 s, and one that mentions `steps` six times 12 s. Such searches are faster with
-  Postgres's `jit` off. Checking a page of steps adds about 5 ms, and at most about 0.1 s.
+  Postgres's `jit` off. Checking a page of steps adds about 5 ms, or 0.1 s for the largest page.
