@@ -81,3 +81,20 @@ test "a table that another program has broken isn't served, and can be mended" {
     expect steps_in(agent.get("/agent/tables/x1")) == [warm, hot, critical]
   })
 }
+
+test "a table whose steps another program has deleted isn't served, and can be mended" {
+  with_fleet((Fleet { mo, ann, .. }) => {
+    agent = agent_with(scenes.add_key(ann, "oslo"))
+    with db.Pool = db.new_pool(), db.Db = test_db.of_scene() {
+      db.transaction(tx => tx.execute("delete from base_step"))
+    }
+
+    expect agent.get("/agent/tables/x1").status() == 500
+    for path in ["/models/x1/table", "/sites/oslo/tables/x1", "/tables"] {
+      expect ann.get(path).status() == 500
+    }
+
+    expect publish(mo, "x1", [warm]).status() == 200
+    expect steps_in(agent.get("/agent/tables/x1")) == [warm]
+  })
+}
