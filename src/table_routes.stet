@@ -29,7 +29,7 @@ pub type TableView {
   pub readonly steps: List<Step>,
 }
   // allow(slow-guard): it's only written, so nothing ever tests this.
-  claim throttle.keeps_rules(@margin, @steps)
+  claim not @steps.is_empty() and throttle.keeps_rules(@margin, @steps)
 
 pub TableView is Json { writes_null = true }
 
@@ -42,7 +42,6 @@ pub fn view(model: Name, site: Name?, shown: Table) -> TableView {
 
 // ## Base tables
 
-// With no steps, a machine would never be throttled.
 type Steps = List<Step> where 1 <= it.size <= 100, "must have 1 to 100 steps"
 data NewTable is Json { margin: Margin, steps: Steps }
 

@@ -17,6 +17,8 @@ pub data Step is Json, Row { name: Name, trip: Tenths, release: Tenths, ceiling:
 pub type Table { pub readonly margin: Margin, pub readonly steps: List<Step> }
   claim keeps_rules(@margin, @steps)
   claim has_unique_names(@steps)
+  // With no steps, a machine would never be throttled.
+  claim not @steps.is_empty()
 
 pub spec fn keeps_rules(margin: Int, steps: [Step]) -> Bool {
   (every step in steps { step.release <= step.trip - margin }) and every hotter in 0..steps.size {
