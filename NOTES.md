@@ -50,8 +50,8 @@
 - A site has one override for each model, which has to name a step. A PUT replaces all of it, as it does a
   base table, and the last one wins.
 - A site with no override uses the base table, and has no row of its own in a search.
-- If another program breaks a table's stored rows, fetching it gets 500, and so does a page of a search
-  that would show it.
+- If another program leaves a table with no steps, with a value out of range, or breaking rule 1 or 2,
+  fetching it gets 500, and so does a page of a search that would show it.
 - A site that you don't manage gets 404, as if it didn't exist.
 - Models, sites and base tables can't be removed, and the admin can't remove themselves.
 - A search may mention `steps` six times, between its filter and its order. Each copy of the server runs

@@ -86,9 +86,9 @@ A proof can't see what a SQL statement returns or changes. So each one below sta
 were read, or ends at the rows that are handed over to be saved.
 
 **Proved of tables,** for every input (src/throttle.stet):
-- In every table that's built, merged or sent, trips strictly increase, the ceiling never rises, and each
-  release is at least the margin below its trip. So of two temperatures that have each tripped a step, the
-  hotter never gets the higher ceiling.
+- Every table that's built, merged or sent has a step. Its trips strictly increase, the ceiling never
+  rises, and each release is at least the margin below its trip. So of two temperatures that have each
+  tripped a step, the hotter never gets the higher ceiling.
 - A merge takes the values that the override gives, and leaves every other value and step as it was.
 - Building or merging refuses only a table that would break those rules, or that repeats a step's name or
   overrides a step that isn't there. A refused merge names a step that's in the override and really has

@@ -125,6 +125,12 @@ pub fn base_table(edit tx: Tx, model: Name) -> Table {
   margin =
     error.found(tx.one<Margin>("select margin from {access.base_tables()} where model = {model}"))
   steps = tx.all<Step>("select * from {access.base_steps()} where model = {model} order by trip")
+  stored_table(model, margin, steps)
+}
+
+// Fails with 500 if what was read doesn't make a table.
+fn stored_table(model: Name, margin: Margin, take steps: List<Step>) -> Table {
+  if steps.is_empty() { fail damaged(model) }
   Table(margin, steps) catch _ { fail damaged(model) }
 }
 
@@ -260,8 +266,7 @@ fn base_tables(edit tx: Tx, models: [Name]) -> Map<Name, Table> {
     """)
   var bases = Map<Name, Table>()
   for model, of_model in rows.group_by(row => row.model) {
-    steps = of_model.map(row => row.step)
-    bases[model] = Table(of_model[0].margin, steps) catch _ { fail damaged(model) }
+    bases[model] = stored_table(model, of_model[0].margin, of_model.map(row => row.step))
   }
 
   bases

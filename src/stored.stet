@@ -44,6 +44,7 @@ pub fn BaseRows.to_table(self) -> Table? {
     })
   }
 
+  if steps.is_empty() { return none }
   Table(header.margin, steps.sorted_by(step => step.trip)) catch _ { none }
 }
 
@@ -73,9 +74,11 @@ pub spec fn BaseRows.holds(self, base: Table) -> Bool {
     }
 }
 
-// Whether the rows keep the throttling rules, once they're in the order of their trips.
+// Whether there are steps, and they keep the throttling rules once they're in the order of their
+// trips.
 pub spec fn BaseRows.make_a_table(self) -> Bool {
   @header is some(header)
+    and not @steps.is_empty()
     and (every name, row in @steps {
       Name.of(name) is not none and row.release <= row.trip - header.margin
     })

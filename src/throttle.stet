@@ -45,6 +45,7 @@ pub type Problem =
 pub data Fault { problem: Problem, step: Name, neighbor: Name? = none }
 
 pub fn Table.new(margin: Margin, take steps: List<Step>) -> Table {
+  proved require not steps.is_empty()
   claim succeeds == (has_unique_names(old steps) and keeps_rules(margin, old steps))
   claim if succeeds { result.margin == margin and result.steps == old steps }
 
