@@ -56,11 +56,11 @@ def server(copy=0):
             process.wait(60)
 
 
-def log_in(port):
+def log_in(port, name="admin"):
     deadline = time.monotonic() + 60
     while True:
         try:
-            session = Client(port).ok("POST", "/login", {"name": "admin", "password": PASSWORD})
+            session = Client(port).ok("POST", "/login", {"name": name, "password": PASSWORD})
             return Client(port, session["token"])
         except urllib.error.URLError:
             assert time.monotonic() < deadline, "the server didn't start"
