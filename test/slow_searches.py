@@ -1,12 +1,15 @@
 #!/usr/bin/env python3
 """Checks that one person's slow searches hold up nobody else."""
 import contextlib
+import itertools
 import os
 import subprocess
 import time
 from concurrent.futures import ThreadPoolExecutor
 
 from harness import PASSWORD, log_in, server
+
+SEARCHES = ["/tables", "/steps", "/searches/all/results"]
 
 
 @contextlib.contextmanager
@@ -21,10 +24,26 @@ def operators_held_up():
 
 with server() as admin:
     admin.ok("POST", "/users", {"name": "ann", "password": PASSWORD})
-    ann = log_in(admin.port, "ann")
+    admin.ok("PUT", "/sites/oslo")
+    admin.ok("PUT", "/models/x1")
+    warm = {"name": "warm", "trip": 700, "release": 650, "ceiling": 3000}
+    admin.ok("PUT", "/models/x1/table", {"margin": 50, "steps": [warm]})
+    agent = admin.add_agent("oslo")
 
-    with ThreadPoolExecutor(4) as pool, operators_held_up():
-        for _ in range(4):
-            pool.submit(ann.call, "GET", "/steps")
-        time.sleep(1)
-        admin.ok("GET", "/steps")
+    # Logging in again mustn't get her a larger share.
+    sessions = [log_in(admin.port, "ann") for _ in range(4)]
+    for person in [admin, sessions[0]]:
+        person.ok("PUT", "/searches/all", {"subject": "steps"})
+
+    # The larger count is more than the server has connections to the database.
+    for paths, count in itertools.product([[path] for path in SEARCHES] + [SEARCHES], [4, 40]):
+        with ThreadPoolExecutor(count) as pool, operators_held_up():
+            slow = [pool.submit(sessions[n % 4].ok, "GET", paths[n % len(paths)]) for n in range(count)]
+            time.sleep(0.5)
+            for path in SEARCHES:
+                assert admin.ok("GET", path)["total"] == 1
+            assert agent.ok("GET", "/agent/tables/x1")["steps"] == [warm]
+            assert not any(each.done() for each in slow)
+
+        # Hers only had to wait.
+        assert [each.result()["total"] for each in slow] == [1] * count
