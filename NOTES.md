@@ -55,6 +55,7 @@
 - A site that you don't manage gets 404, as if it didn't exist.
 - Models, sites and base tables can't be removed, and the admin can't remove themselves.
 - A search may mention `steps` six times, between its filter and its order. Each copy of the server runs
-  four searches at once, and one that has waited 20 s for its turn gets 429.
+  four searches at once, at most three of them for one person. One that has waited 20 s for its turn
+  gets 429.
 - A user may save 1,000 searches, and a site may have 1,000 keys.
 - The `Idempotency-Key` header is ignored. Asking again for a key makes another.

@@ -142,7 +142,7 @@ pub fn validate(person: Person, subject: Subject, search: Search) {
 }
 
 // A search may hold a database connection for seconds. Only a few run at once, so that there are
-// always some left for the agents.
+// always some left for the agents, and no one person gets all of those turns.
 pub fn run(person: Person, subject: Subject, search: Search, paging: Paging) -> Response {
   // The reply is a page that one of these two has checked.
   claim before http.json(_, body) {
@@ -151,10 +151,12 @@ pub fn run(person: Person, subject: Subject, search: Search, paging: Paging) -> 
   }
 
   query = build(person, subject, search)
-  found = slots.run_when_free("searches", () => 4, 20s, () => db.snapshot(tx => match subject {
-    :tables => json.encode(find_tables(edit tx, person, query, paging.page()))
-    :steps => json.encode(find_steps(edit tx, person, query, paging.page()))
-  }))
+  found = slots.run_when_free("searches", () => 4, 20s, max_per_tenant: 3, () => {
+    db.snapshot(tx => match subject {
+      :tables => json.encode(find_tables(edit tx, person, query, paging.page()))
+      :steps => json.encode(find_steps(edit tx, person, query, paging.page()))
+    })
+  })
 
   http.json(200, found else fail error.new(429, "Too many searches are running.", code: "busy"))
 }
