@@ -9,6 +9,12 @@ import urllib.request
 
 PASSWORD = "a password for the scripts"
 
+# A filter for /tables that mentions `steps` as often as it may, with nearly as many conditions.
+WIDEST = " or ".join(
+    "steps.any(" + " or ".join(f"(trip = {trip} and ceiling = {n})" for n in range(40)) + ")"
+    for trip in range(6)
+)
+
 
 class Client:
     def __init__(self, port, token=None):

@@ -5,7 +5,7 @@ import time
 from concurrent.futures import ThreadPoolExecutor
 from urllib.parse import urlencode
 
-from harness import server
+from harness import WIDEST, server
 
 SITE_COUNT = int(os.environ.get("SITES", 150))
 
@@ -23,6 +23,12 @@ def timed(what, call, *arguments):
 
 def search(path, **query):
     return timed(f"{path} {str(query)[:80]}", admin.ok, "GET", f"{path}?{urlencode(query)}")
+
+
+def seconds_to_find_nothing(condition):
+    start = time.monotonic()
+    assert search("/tables", filter=condition)["total"] == 0
+    return time.monotonic() - start
 
 
 def joins(count):
@@ -75,6 +81,10 @@ with server() as admin, ThreadPoolExecutor(4) as pool:
     assert search("/steps", filter=" or ".join(f"trip = {n}" for n in range(490)))["total"] == 0
     assert search("/tables", filter=joins(6))["total"] == 0
     assert admin.call("GET", "/tables?" + urlencode({"filter": joins(7)}))[0] == 400
+
+    # Reading the steps six times over shouldn't take much more than six times as long.
+    once, widest = seconds_to_find_nothing(joins(1)), seconds_to_find_nothing(WIDEST)
+    assert widest < 3 + 10 * once, (once, widest)
 
     # More searches than there are database connections are all answered, and so is an agent.
     with ThreadPoolExecutor(24) as searchers:
