@@ -125,5 +125,7 @@ program has broken the stored rows, the caller gets 500 and not a bad or a hidde
 - That an override and a base table which clash can't both be saved at once, in simulation and through two
   real copies of the server.
 - Size. With 100 steps overridden at each of 1,000 sites, a fetch took 10 ms, publishing 0.4 s, a search of
-  every step 0.5 to 2 s, and one that mentions `steps` six times 12 s. Such searches are faster with
-  Postgres's `jit` off. Checking a page of steps adds about 5 ms, or 0.1 s for the largest page.
+  every step 0.3 to 2 s, and one that mentions `steps` six times 2 s, or 14 s with 480 `like` conditions.
+  Checking a page of steps adds about 5 ms, or 0.1 s for the largest page.
+- That one person's slow searches hold up neither anyone else's nor an agent. Two people's can take every
+  turn to search.

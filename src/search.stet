@@ -152,14 +152,21 @@ pub fn run(person: Person, subject: Subject, search: Search, paging: Paging) -> 
 
   query = build(person, subject, search)
   found = slots.run_when_free("searches", () => 4, 20s, max_per_tenant: 3, () => {
-    db.snapshot(tx => match subject {
-      :tables => json.encode(find_tables(edit tx, person, query, paging.page()))
-      :steps => json.encode(find_steps(edit tx, person, query, paging.page()))
+    db.snapshot(tx => {
+      turn_off_jit(edit tx)
+      match subject {
+        :tables => json.encode(find_tables(edit tx, person, query, paging.page()))
+        :steps => json.encode(find_steps(edit tx, person, query, paging.page()))
+      }
     })
   })
 
   http.json(200, found else fail error.new(429, "Too many searches are running.", code: "busy"))
 }
+
+// Postgres can spend far longer compiling a search than running it, and can't be stopped while it
+// does. This is set for the transaction, since a pooler wouldn't keep a session's settings.
+fn turn_off_jit(edit tx: Tx) { _ = tx.one<Text>("select set_config('jit', 'off', true)") }
 
 // `total` counts the matches on all pages.
 data Results<T> { items: List<T>, next: Text?, total: Int }
