@@ -285,3 +285,12 @@ test "whatever fails, a refused base table isn't saved, and an override is saved
     expect now == after or (now == before and filed.end is not :status(200))
   })
 }
+
+test "a model's first table isn't logged as damage" {
+  with_server(() => {
+    mo = add_owner(log_in("admin"), "mo", "x1")
+    since = scenarios.checkpoint()
+    expect scenes.publish(mo, "x1", [warm]).status() == 200
+    expect not since.was_logged("already break their rule")
+  })
+}
