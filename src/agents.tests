@@ -94,7 +94,9 @@ test "a table whose steps another program has deleted isn't served, and can be m
       expect ann.get(path).status() == 500
     }
 
+    since = scenarios.checkpoint()
     expect publish(mo, "x1", [warm]).status() == 200
+    expect since.was_logged(scenes.damage_warning)
     expect steps_in(agent.get("/agent/tables/x1")) == [warm]
   })
 }

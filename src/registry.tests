@@ -291,6 +291,25 @@ test "a model's first table isn't logged as damage" {
     mo = add_owner(log_in("admin"), "mo", "x1")
     since = scenarios.checkpoint()
     expect scenes.publish(mo, "x1", [warm]).status() == 200
-    expect not since.was_logged("already break their rule")
+    expect not since.was_logged(scenes.damage_warning)
+  })
+}
+
+test "nothing that the service itself has saved is logged as damage" {
+  with_server(() => {
+    admin = log_in("admin")
+    for path in ["/models/x1", "/sites/oslo"] { _ = admin.put(path, "") }
+    since = scenarios.checkpoint()
+
+    // Three changes can reach each state of a model and a site, and try each change there.
+    for _ in 0..3 {
+      _ = match each(0..3) {
+        0 => scenes.publish(admin, "x1", [warm, hot])
+        1 => scenes.override(admin, "oslo", "x1", `{"hot":{"ceiling":1500}}`)
+        else => admin.delete("/sites/oslo/overrides/x1")
+      }
+    }
+
+    expect not since.was_logged(scenes.damage_warning)
   })
 }

@@ -42,6 +42,9 @@ pub fn add_operator(admin: TestClient, name: Str, site: Str) -> TestClient {
   operator
 }
 
+// What the library logs when a change finds that the rows it has loaded aren't valid.
+pub const damage_warning: Str = "already break their rule"
+
 pub const warm = Step { name: "warm", trip: 700, release: 650, ceiling: 3000 }
 pub const hot = Step { name: "hot", trip: 850, release: 800, ceiling: 2000 }
 pub const critical = Step { name: "critical", trip: 950, release: 900, ceiling: 800 }
