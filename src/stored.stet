@@ -58,7 +58,8 @@ pub proof fn reads_back(rows: BaseRows, base: Table) {
   same_members_sorted(found.steps, base.steps, (a, b) => a.trip < b.trip)
 }
 
-pub fn BaseRows.is_valid(self) -> Bool { @to_table() is not none }
+// A model has no rows until its first table is published.
+pub fn BaseRows.is_valid(self) -> Bool { self == BaseRows {} or @to_table() is not none }
 
 // Whether the rows have the table's margin, each of its steps and no others.
 pub spec fn BaseRows.holds(self, base: Table) -> Bool {
