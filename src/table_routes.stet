@@ -68,6 +68,12 @@ data NewOverride is Json { steps: Changes }
 data OverrideView is Json { steps: Override }
 
 fn show_merged(operator: Operator, edit tx: Tx, model: Name) -> TableView {
+  claim if succeeds {
+    any registry.merged_table(_, _, asked) returned merged {
+      asked == model and result.margin == merged.margin and result.steps == merged.steps
+    }
+  }
+
   view(model, operator.site, registry.merged_table(edit tx, operator.override_steps(), model))
 }
 
