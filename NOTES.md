@@ -23,7 +23,15 @@
   rises". The rules win, so they may.
 - **Should an agent's key end when the operator who made it leaves the site?** It doesn't, since the
   site's machines couldn't then fetch their tables. But an operator who kept a copy can read that site's
-  merged tables until the key is revoked. The list of keys has each maker's id.
+  merged tables, later changes included, until the key is revoked. The list of keys has each maker's id,
+  but only the admin can look that up, and only until the user is removed. So revoke their keys first.
+- **How should an admin be replaced?** Starting the server with a new `ADMIN_NAME` adds another, but neither
+  can remove the other (403), and a new `ADMIN_PASSWORD` resets nothing. So an admin whose password has been
+  stolen and changed can only be removed in the database. A user who forgets theirs has to be removed and
+  added again.
+- **Should there be a limit on publishing?** There's none, and each publish that waits for its model's turn
+  holds a connection to the database. With 1,000 sites, an owner who kept 16 going at once delayed agents'
+  fetches by up to 5 s, though all were answered.
 
 ## Rules that must always hold
 
@@ -48,14 +56,20 @@
 - An override can't change the margin, and lowering a trip doesn't lower its release.
 - Releases needn't increase from step to step.
 - A site has one override for each model, which has to name a step. A PUT replaces all of it, as it does a
-  base table, and the last one wins.
+  base table, and the last one wins, even with `If-Match`.
+- An override may name a step and give it no value. That step counts as overridden, and a base table can't
+  drop it.
 - A site with no override uses the base table, and has no row of its own in a search.
 - If another program leaves a table with no steps, with a value out of range, or breaking rule 1 or 2,
-  fetching it gets 500, and so does a page of a search that would show it.
+  fetching it gets 500, and so does a page of a search that would show it. A number that's out of range
+  has to be mended in the database, since publishing or withdrawing then gets 500 too.
+- If another program deletes all of an override's steps, the site's machines get the base table. A page
+  that would show that override gets 500 until it's withdrawn.
 - A site that you don't manage gets 404, as if it didn't exist.
 - Models, sites and base tables can't be removed, and the admin can't remove themselves.
 - A search may mention `steps` six times, between its filter and its order. Each copy of the server runs
   four searches at once, at most three of them for one person. One that has waited 20 s for its turn
   gets 429.
+- A misspelled query parameter is ignored, so `?fliter=…` finds everything that you may see.
 - A user may save 1,000 searches, and a site may have 1,000 keys.
 - The `Idempotency-Key` header is ignored. Asking again for a key makes another.
