@@ -2,36 +2,7 @@
 
 ## Open questions
 
-- **May a model's owner find out the overrides at sites that they don't manage?** Today they can. A new
-  base table that doesn't fit a site's override is refused, since dropping the override or leaving the
-  site on the old table would change its machines behind its back. So one site can hold up an owner, and
-  the admin can send the same table to see which. The 409 doesn't name a hidden site, step or value, but
-  whether it comes depends on them:
-  - By trying tables, an owner can learn which steps are overridden somewhere, and the exact trips,
-    ceilings and gaps between trip and release that are in the way. Eleven tries found a ceiling of 1234.
-  - Where several sites override a step, the owner finds the tightest value on each side. That can show
-    that there's more than one override. They aren't told whose it is, but may well guess.
-  - A try that fits is really published, and reaches the fleet's machines. A refused one changes nothing,
-    and nothing limits how many they send.
-
-  The spec only speaks of refusing overrides, and of hiding them from searches. So make someone an owner
-  only if they may know those values.
-- **May an override add or remove steps?** Taken as no. It changes steps that the base table has.
-- **May an override be less careful than the base table,** with a later trip or a higher ceiling? Taken
-  as yes, for "odd cooling", as long as the merged table keeps the rules.
-- **May two steps have the same ceiling?** The spec's first line says "lower", and its rules say "never
-  rises". The rules win, so they may.
-- **Should an agent's key end when the operator who made it leaves the site?** It doesn't, since the
-  site's machines couldn't then fetch their tables. But an operator who kept a copy can read that site's
-  merged tables, later changes included, until the key is revoked. The list of keys has each maker's id,
-  but only the admin can look that up, and only until the user is removed. So revoke their keys first.
-- **How should an admin be replaced?** Starting the server with a new `ADMIN_NAME` adds another, but neither
-  can remove the other (403), and a new `ADMIN_PASSWORD` resets nothing. So an admin whose password has been
-  stolen and changed can only be removed in the database. A user who forgets theirs has to be removed and
-  added again.
-- **Should there be a limit on publishing?** There's none, and each publish that waits for its model's turn
-  holds a connection to the database. With 1,000 sites, an owner who kept 16 going at once delayed agents'
-  fetches by up to 5 s, though all were answered.
+None.
 
 ## Rules that must always hold
 
@@ -42,16 +13,44 @@
 4. A change that would break a site's table is refused and saves nothing, whether it's an override or a
    new base table, and even if both arrive at once. A refused override names the offending step.
 5. No search, count or page reveals or counts an override from a site that I don't manage. A refused
-   base table never names such a site or its steps, though the refusal itself tells (see above).
-6. Only a model's owners change its base table, and only a site's operators change its overrides.
+   base table never names such a site or its steps, though the refusal itself tells (see below).
+6. Only a model's owners change its base table, and only a site's operators change its overrides and
+   deratings.
 7. An agent's key fetches its own site's tables and does nothing else, and stops when it's revoked.
+8. A derating never raises a trip, a release or a ceiling, and a derated table keeps rules 1 and 2.
+9. Once I lift a derating, my site has exactly the tables that it would have had without it.
+10. No search, count, page or refusal reveals a derating at a site that I don't manage.
+11. Base tables and overrides are accepted or refused exactly as if there were no deratings, and no table
+    gets a derating refused.
 
 ## Other rules
 
-- Names of models, sites, steps, saved searches and added users are 1 to 64 lower-case letters, digits,
-  `-` or `_`.
-- A table has 1 to 100 steps. A temperature is from -2,731 to 100,000, a margin from 0 to 100,000, and a
-  ceiling from 1 to 1,000,000. Anything else gets 400.
+- A model's owner may find out the overrides at sites that they don't manage. A new base table that doesn't
+  fit a site's override is refused, so one site can hold up an owner, and the admin can send the same table
+  to see which. The 409 doesn't name a hidden site, step or value, but whether it comes depends on them, so
+  make someone an owner only if they may know those values:
+  - By trying tables, an owner can learn which steps are overridden somewhere, and the exact trips,
+    ceilings and gaps between trip and release that are in the way.
+  - Where several sites override a step, the owner finds the tightest value on each side. That can show
+    that there's more than one override. They aren't told whose it is, but may well guess.
+  - A try that fits is really published, and reaches the fleet's machines. A refused one changes nothing.
+- An override can't add or remove steps. It changes steps that the base table has.
+- An override may be less careful than the base table, with a later trip or a higher ceiling, as long as
+  the merged table keeps the rules.
+- Two steps may have the same ceiling.
+- An agent's key goes on working when the operator who made it leaves the site. If they kept a copy, they
+  can read that site's tables, later changes included, until it's revoked. The list of keys has each maker's
+  id, but only the admin can look that up, and only until the user is removed. So revoke their keys first.
+- An admin is removed only in the database. Starting the server with a new `ADMIN_NAME` adds another, but
+  neither can remove the other (403), and a new `ADMIN_PASSWORD` resets nothing. A user who forgets their
+  password has to be removed and added again.
+- There's no limit on publishing. Each publish that waits for its model's turn holds a connection to the
+  database, so an owner who keeps many going at once can delay agents' fetches by seconds.
+- Names of models, sites, steps, deratings, saved searches and added users are 1 to 64 lower-case letters,
+  digits, `-` or `_`. Any other gets 400 in a body, and 404 in a path.
+- A table has 1 to 100 steps. A temperature that's filed is from -2,731 to 100,000, a margin from 0 to
+  100,000, and a ceiling from 1 to 1,000,000. Anything else gets 400. A derated temperature can go down to
+  -3,731.
 - Steps are never reordered. An override that moves a trip past its neighbor's is refused.
 - An override can't change the margin, and lowering a trip doesn't lower its release.
 - Releases needn't increase from step to step.
@@ -59,12 +58,17 @@
   base table, and the last one wins, even with `If-Match`.
 - An override may name a step and give it no value. That step counts as overridden, and a base table can't
   drop it.
-- A site with no override uses the base table, and has no row of its own in a search.
+- A site that neither overrides nor derates a model uses the base table, and has no row of its own for it
+  in a search.
+- A PUT replaces all of a derating. A `null` in one gets 400, and its `models` read back in the order given.
+- A derating may name a registered model that has no base table yet.
+- A new derating at a full site gets its 400 or 422 before the 409.
 - If another program leaves a table with no steps, with a value out of range, or breaking rule 1 or 2,
   fetching it gets 500, and so does a page of a search that would show it. A number that's out of range
   has to be mended in the database, since publishing or withdrawing then gets 500 too.
-- If another program deletes all of an override's steps, the site's machines get the base table. A page
-  that would show that override gets 500 until it's withdrawn.
+- If another program deletes all of an override's steps, the site's machines get the base table, with
+  any deratings. Unless it's derated, a page that would show that table gets 500 until the override is
+  withdrawn.
 - A site that you don't manage gets 404, as if it didn't exist.
 - Models, sites and base tables can't be removed, and the admin can't remove themselves.
 - A search may mention `steps` six times, between its filter and its order. Each copy of the server runs
