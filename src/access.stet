@@ -202,6 +202,15 @@ pub fn Owner.steps_at_every_site(self) -> sql.Rows<OverrideSteps> {
   OverrideSteps.rows().read_only().where("model = {@model}")
 }
 
+// ## Deratings
+
+pub type Deratings {}
+Deratings is tables.Shared { name = "derating" }
+
+pub fn Operator.deratings(self) -> sql.Writable<Deratings, sql.Everyone> {
+  Deratings.rows().restrict_to("site = {@site}")
+}
+
 // ## Saved searches
 
 pub type SavedSearches {}

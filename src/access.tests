@@ -11,7 +11,7 @@ import ./scenes {
 
 with scenarios
 
-// A site with two operators and an agent. It overrides x1, which all the sites run.
+// A site with two operators and an agent. It overrides and derates x1, which all the sites run.
 fn set_up_site(name: Str) -> Customer {
   (admin, site) = (log_in("admin"), "{name}-site")
   _ = admin.put("/models/x1", "")
@@ -20,6 +20,12 @@ fn set_up_site(name: Str) -> Customer {
   operator = scenes.add_operator(admin, name, site)
   spare = scenes.add_operator(admin, "{name}-spare", site)
   _ = override(operator, site, "x1", `{"hot":{"trip":860,"release":790,"ceiling":1500}}`)
+  _ = scenes.derate(
+    operator,
+    site,
+    "{name}-room",
+    `{"earlier":50,"percent":90,"at_most":2500,"models":["x1"]}`,
+  )
   for path in ["/tables", "/steps"] { _ = scenes.search(operator, path, "site != null", "-site") }
   _ = operator.put(
     "/searches/{name}-search",

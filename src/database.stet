@@ -104,5 +104,19 @@ pub Migrations is db.Schema {
         create index override_step_by_base_step on override_step (model, name, site)
         """,
     ),
+    // A derating whose `models` is null covers them all.
+    db.step(
+      "create_derating",
+      """
+        create table derating (
+          site text not null references site,
+          name text not null,
+          earlier integer check (earlier between 1 and 1000),
+          percent integer check (percent between 1 and 99),
+          at_most integer check (at_most between 1 and 1000000),
+          models text[],
+          primary key (site, name))
+        """,
+    ),
   ]
 }

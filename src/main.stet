@@ -12,6 +12,7 @@ import server/session_sql
 import ./access
 import ./agents
 import ./database
+import ./derating_routes
 import ./fleet
 import ./registry
 import ./saved_searches
@@ -24,6 +25,8 @@ import ./users
 claim never uses Db.write except [
   registry.save_base,
   registry.change_site,
+  derating_routes.save,
+  derating_routes.lift,
   fleet.add_model,
   fleet.add_owner,
   fleet.remove_owner,
@@ -37,12 +40,13 @@ claim never uses Db.write except [
 claim never uses registry.save_base except [registry.publish]
 
 fn add_routes(edit router: http.Router<Text>) {
-  // Tables and overrides are sent whole, by PUT, so sending one again does no harm.
+  // Tables, overrides and deratings are sent whole, by PUT, so sending one again does no harm.
   router.ignore_idempotency_keys()
 
   users.add_routes(edit router)
   fleet.add_routes(edit router)
   table_routes.add_routes(edit router)
+  derating_routes.add_routes(edit router)
   agents.add_routes(edit router)
   search.add_routes(edit router)
   saved_searches.add_routes(edit router)

@@ -1,4 +1,4 @@
-// Words the refusal of a table, and turns it into a response.
+// Words the refusal of a table or a derating, and turns it into a response.
 import error
 import json
 import server/http
@@ -48,6 +48,12 @@ fn of_hidden_misfit() -> error.Error {
     "An override at a site that you don't manage would no longer fit. The admin can see which.",
     code: "breaks_override",
   )
+}
+
+// The 422 for a derating that names a model which isn't registered.
+pub fn of_unknown_model(model: Name) -> error.Error {
+  refusal = error.new(422, code: "unknown_model")
+  error.with_sentence(refusal, `There is no model named {model}.`, [("model", model)])
 }
 
 fn names_in(fault: Fault) -> List<(Text, Text)> {

@@ -63,6 +63,10 @@ pub fn override(operator: TestClient, site: Str, model: Str, changes: Str) -> Re
   operator.put("/sites/{site}/overrides/{model}", "\{\"steps\":{changes}}")
 }
 
+pub fn derate(operator: TestClient, site: Str, name: Str, body: Str) -> Reply {
+  operator.put("/sites/{site}/deratings/{name}", body)
+}
+
 // Mo owns the model x1, whose base table is warm, hot and critical. Ann manages Oslo, and Bo Lima.
 pub data Fleet { admin: TestClient, mo: TestClient, ann: TestClient, bo: TestClient }
 
@@ -97,4 +101,16 @@ pub fn search(
   rest: Str = "",
 ) -> Reply {
   person.get("{path}?filter={filter.percent_encode()}&sort={sort.percent_encode()}{rest}")
+}
+
+// The fleet, but x1 has just warm and hot, and there's a model x2. Oslo has the derating `room`.
+pub fn with_hot_room(scene: fn(Fleet)) {
+  with_fleet(fleet => {
+    only = Step { name: "only", trip: 900, release: 880, ceiling: 1999 }
+    _ = fleet.admin.put("/models/x2", "")
+    expect publish(fleet.admin, "x2", [only], margin: 20).status() == 200
+    expect publish(fleet.mo, "x1", [warm, hot]).status() == 200
+    expect derate(fleet.ann, "oslo", "room", `{"earlier":50,"percent":90}`).status() == 200
+    scene(fleet)
+  })
 }
