@@ -211,6 +211,10 @@ pub fn Operator.deratings(self) -> sql.Writable<Deratings, sql.Everyone> {
   Deratings.rows().restrict_to("site = {@site}")
 }
 
+pub fn Agent.deratings(self) -> sql.Rows<Deratings> {
+  Deratings.rows().read_only().where("site = {@site}")
+}
+
 // ## Saved searches
 
 pub type SavedSearches {}

@@ -64,18 +64,25 @@ fn revoke_key(operator: Operator, edit tx: Tx, key: Key) { operator.revoke_key(e
 // The ETag is a hash of the table, so an agent that polls with If-None-Match gets 304 until its own
 // table changes.
 fn fetch_table(caller: SignedIn<Text>, request: Request, model: Name) -> Response {
-  // An agent is sent the model's merged table, or nothing.
+  // An agent is sent the model's merged table after its deratings, or nothing.
   claim before http.json(_, body) {
     any Agent.of(_) returned agent {
       any registry.merged_table(_, _, asked) returned merged {
-        asked == model and body == json.encode(table_routes.view(model, agent.site, merged))
+        asked == model and any registry.derated(_, _, _, _) returned sent {
+          registry.is_derated_as_read(sent.margin, sent.steps, model, merged)
+            and body == json.encode(table_routes.view(model, agent.site, sent))
+        }
       }
     }
   }
 
   agent = Agent.of(caller)
-  merged = db.snapshot(tx => registry.merged_table(edit tx, agent.override_steps(), model))
-  var response = http.json(200, json.encode(table_routes.view(model, agent.site, merged)))
+  derated = db.snapshot(tx => {
+    merged = registry.merged_table(edit tx, agent.override_steps(), model)
+    registry.derated(edit tx, agent.deratings(), model, merged)
+  })
+
+  var response = http.json(200, json.encode(table_routes.view(model, agent.site, derated)))
   response.apply_conditions(request)
   response
 }

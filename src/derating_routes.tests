@@ -1,9 +1,12 @@
 import json
 import tasks
 import server/db
-import server/scenarios { Reply, kill, start }
+import server/scenarios { Reply, TestClient, kill, start }
 import server/test_db
-import ./scenes { Fleet, agent_with, derate, with_hot_room }
+import ./scenes {
+  Fleet, agent_with, derate, hot, numbers_in, override, publish, warm, with_hot_room,
+}
+import ./throttle { Step }
 
 with scenarios
 
@@ -134,5 +137,100 @@ test "of two deratings that arrive at once for a site's last place, just one is 
     })
 
     expect statuses.sorted() == [200, 409]
+  })
+}
+
+// ## Derated tables
+
+// Fetches the table again, with the ETag of an earlier reply.
+fn poll(agent: TestClient, model: Str, earlier: Reply) -> Reply {
+  agent.with_header("if-none-match", earlier.header("etag")).get("/agent/tables/{model}")
+}
+
+test "a derating covers its own site's tables, whatever the base tables become" {
+  with_hot_room((Fleet { mo, ann, bo, .. }) => {
+    oslo = agent_with(scenes.add_key(ann, "oslo"))
+    lima = agent_with(scenes.add_key(bo, "lima"))
+    at_boot = oslo.get("/agent/tables/x1")
+    expect at_boot.body
+      == `{"model":"x1","site":"oslo","margin":50,"steps":[`
+        + `{"name":"warm","trip":650,"release":600,"ceiling":2700},`
+        + `{"name":"hot","trip":800,"release":750,"ceiling":1800}]}`
+    expect ann.get("/sites/oslo/tables/x1").body == at_boot.body
+    expect numbers_in(oslo.get("/agent/tables/x2")) == "850/830/1799"
+    expect numbers_in(lima.get("/agent/tables/x1")) == "700/650/3000 850/800/2000"
+    expect numbers_in(lima.get("/agent/tables/x2")) == "900/880/1999"
+
+    lower = [Step { ..warm, ceiling: 1700 }, Step { ..hot, ceiling: 1200 }]
+    expect publish(mo, "x1", lower).status() == 200
+    changed = poll(oslo, "x1", at_boot)
+    expect changed.status() == 200 and numbers_in(changed) == "650/600/1530 800/750/1080"
+    expect scenes.steps_in(ann.get("/models/x1/table")) == lower
+  })
+}
+
+test "deratings come after the override, don't add up, and leave nothing once they're lifted" {
+  with_hot_room((Fleet { ann, .. }) => {
+    agent = agent_with(scenes.add_key(ann, "oslo"))
+    filed = override(ann, "oslo", "x1", `{"hot":{"ceiling":1500}}`)
+    expect numbers_in(filed) == "650/600/2700 800/750/1350"
+    expect filed.body == agent.get("/agent/tables/x1").body
+    expect ann.get("/sites/oslo/overrides/x1").body == `{"steps":{"hot":{"ceiling":1500}}}`
+
+    x2 = agent.get("/agent/tables/x2")
+    chiller = `{"earlier":30,"percent":80,"at_most":2200,"models":["x1"]}`
+    expect derate(ann, "oslo", "chiller", chiller).status() == 200
+    expect numbers_in(agent.get("/agent/tables/x1")) == "650/600/2200 800/750/1200"
+    expect poll(agent, "x2", x2).status() == 304
+    expect names_in(ann.get("/sites/oslo/deratings")) == "chiller room"
+
+    expect ann.delete("/sites/oslo/deratings/chiller").status() == 204
+    expect agent.get("/agent/tables/x1").body == filed.body
+    expect ann.delete("/sites/oslo/deratings/room").status() == 204
+    expect numbers_in(agent.get("/agent/tables/x1")) == "700/650/3000 850/800/1500"
+  })
+}
+
+test "an override or a base table is refused even if a cap would hide what's wrong" {
+  with_hot_room((Fleet { mo, ann, .. }) => {
+    _ = derate(ann, "oslo", "cap", `{"at_most":1000}`)
+    expect numbers_in(ann.get("/sites/oslo/tables/x1")) == "650/600/1000 800/750/1000"
+    refused = override(ann, "oslo", "x1", `{"hot":{"ceiling":3100}}`)
+    expect refused.status() == 422 and refused.text_at("code") == "ceiling_rises"
+    expect refused.text_at("step") == "hot"
+
+    expect override(ann, "oslo", "x1", `{"hot":{"ceiling":2500}}`).status() == 200
+    expect publish(mo, "x1", [Step { ..warm, ceiling: 2200 }, hot]).status() == 409
+  })
+}
+
+test "a model that's added later is derated, even below absolute zero" {
+  with_hot_room((Fleet { admin, ann, .. }) => {
+    agent = agent_with(scenes.add_key(ann, "oslo"))
+    _ = derate(ann, "oslo", "room", `{"earlier":1000,"percent":1}`)
+    _ = admin.put("/models/x3", "")
+    expect derate(ann, "oslo", "ahead", `{"earlier":1,"models":["x3"]}`).status() == 200
+    expect agent.get("/agent/tables/x3").status() == 404
+
+    coldest = Step { name: "cold", trip: -2731, release: -2731, ceiling: 50 }
+    expect publish(admin, "x3", [coldest], margin: 0).status() == 200
+    expect numbers_in(agent.get("/agent/tables/x3")) == "-3731/-3731/1"
+    expect override(ann, "oslo", "x3", `{"cold":{"release":-2732}}`).status() == 400
+  })
+}
+
+test "an agent gets 304 for any change that leaves its table as it was" {
+  with_hot_room((Fleet { mo, ann, .. }) => {
+    agent = agent_with(scenes.add_key(ann, "oslo"))
+    _ = ann.delete("/sites/oslo/deratings/room")
+    plain = agent.get("/agent/tables/x1")
+    _ = derate(ann, "oslo", "cap", `{"at_most":5000}`)
+    expect poll(agent, "x1", plain).status() == 304
+
+    _ = derate(ann, "oslo", "cap", `{"at_most":1000}`)
+    capped = poll(agent, "x1", plain)
+    expect numbers_in(capped) == "700/650/1000 850/800/1000"
+    expect publish(mo, "x1", [warm, Step { ..hot, ceiling: 1200 }]).status() == 200
+    expect poll(agent, "x1", capped).status() == 304
   })
 }

@@ -3,7 +3,8 @@ import error
 import sql { Row }
 import server/db { Tx }
 import server/db_group
-import ./access { ChangedStep, Operator, OverrideSteps, Owner, Person }
+import ./access { ChangedStep, Deratings, Operator, OverrideSteps, Owner, Person }
+import ./derating { DeratedStep, DeratedTable, Derating }
 import ./names { Name }
 import ./refusals
 import ./shown { Sources }
@@ -225,7 +226,7 @@ pub fn override(edit tx: Tx, at_site: sql.Rows<OverrideSteps>, model: Name) -> O
   Map.of(rows, row => (row.name, row.change))
 }
 
-// Returns the table that the site's machines use. Fails with 404 if the model has no base table.
+// Returns the site's table before any deratings. Fails with 404 if the model has no base table.
 pub fn merged_table(edit tx: Tx, at_site: sql.Rows<OverrideSteps>, model: Name) -> Table {
   claim before base_table(_, asked) { asked == model }
   claim before override(_, _, asked) { asked == model }
@@ -240,6 +241,42 @@ pub fn merged_table(edit tx: Tx, at_site: sql.Rows<OverrideSteps>, model: Name) 
   base = base_table(edit tx, model)
   changes = override(edit tx, at_site, model)
   throttle.merge(base, changes) catch _ { fail damaged(model) }
+}
+
+// ## Deratings
+
+// Returns the table that the site's machines use. `at_site` has that site's rows.
+pub fn derated(
+  edit tx: Tx,
+  at_site: sql.Rows<Deratings>,
+  model: Name,
+  merged: Table,
+) -> DeratedTable {
+  claim if succeeds {
+    is_derated_as_read(result.margin, result.steps, model, merged)
+  }
+
+  derating.derate(merged, deratings_of(edit tx, at_site, model))
+}
+
+// Whether this is `merged` after the deratings that were read for the model.
+pub spec fn is_derated_as_read(
+  margin: Int,
+  steps: [DeratedStep],
+  model: Name,
+  merged: Table,
+) -> Bool {
+  margin == merged.margin and any deratings_of(_, _, asked) returned deratings {
+    asked == model and derating.are_derated(steps, merged.steps, deratings)
+  }
+}
+
+fn deratings_of(edit tx: Tx, at_site: sql.Rows<Deratings>, model: Name) -> List<Derating> {
+  claim if succeeds { Tx.all<Derating> returned result }
+
+  tx.all<Derating>("""
+    select earlier, percent, at_most from {at_site} where models is null or {model} = any(models)
+    """)
 }
 
 // ## Searches

@@ -4,6 +4,7 @@ import server/db { Schema }
 import server/scenarios { Reply, TestClient, anonymous, as_user }
 import server/test_db
 import ./database
+import ./derating { DeratedStep }
 import ./main as server
 import ./throttle { Step }
 
@@ -57,6 +58,12 @@ pub fn publish(owner: TestClient, model: Str, steps: List<Step>, margin: Int = 5
 }
 
 pub fn steps_in(reply: Reply) -> List<Step> { json.decode<List<Step>>(reply.json_at("steps")) }
+
+// Writes each of a table's steps as trip/release/ceiling.
+pub fn numbers_in(reply: Reply) -> Text {
+  steps = json.decode<List<DeratedStep>>(reply.json_at("steps"))
+  steps.map(step => "{step.trip}/{step.release}/{step.ceiling}").join(" ")
+}
 
 // `changes` is a JSON object, with a member for each step.
 pub fn override(operator: TestClient, site: Str, model: Str, changes: Str) -> Reply {

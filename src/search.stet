@@ -11,6 +11,7 @@ import server/row
 import server/slots
 import server/verbs { Verbs }
 import ./access { Person }
+import ./derating
 import ./names { Name }
 import ./registry
 import ./shown { FoundStep }
@@ -205,7 +206,9 @@ fn find_tables(
   claim if succeeds {
     any registry.sources_of(_, _, _) returned sources {
       every item in result.items {
-        sources.may_show(item.model, item.site, item.margin, item.steps)
+        sources.table(item.model, item.site) is some(merged)
+          and sources.may_show(item.model, item.site, item.margin, merged.steps)
+          and derating.are_derated(item.steps, merged.steps, [])
       }
     }
   }
@@ -223,7 +226,8 @@ fn find_tables(
   sources = registry.sources_of(edit tx, person, page.items.map(found => (found.model, found.site)))
   var items = List<TableView>()
   for TableRow { model, site, .. } in page.items {
-    items.push(table_routes.view(model, site, sources.table(model, site) else fail unshowable()))
+    merged = sources.table(model, site) else fail unshowable()
+    items.push(table_routes.view(model, site, derating.derate(merged, [])))
   }
 
   Results { items, next: page.next, total: count(edit tx, query) }

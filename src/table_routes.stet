@@ -5,6 +5,7 @@ import server/db { Tx }
 import server/http
 import server/verbs { Verbs }
 import ./access { Operator, Owner, Person }
+import ./derating { DeratedStep, DeratedTable }
 import ./names { Name }
 import ./refusals
 import ./registry
@@ -26,14 +27,14 @@ pub type TableView {
   pub readonly model: Name,
   pub readonly site: Name?,
   pub readonly margin: Int,
-  pub readonly steps: List<Step>,
+  pub readonly steps: List<DeratedStep>,
 }
   // allow(slow-guard): it's only written, so nothing ever tests this.
-  claim not @steps.is_empty() and throttle.keeps_rules(@margin, @steps)
+  claim not @steps.is_empty() and derating.keeps_rules(@margin, @steps)
 
 pub TableView is Json { writes_null = true }
 
-pub fn view(model: Name, site: Name?, shown: Table) -> TableView {
+pub fn view(model: Name, site: Name?, shown: DeratedTable) -> TableView {
   claim result.model == model and result.site == site
   claim result.margin == shown.margin and result.steps == shown.steps
 
@@ -42,11 +43,13 @@ pub fn view(model: Name, site: Name?, shown: Table) -> TableView {
 
 // ## Base tables
 
+fn base_view(model: Name, base: Table) -> TableView { view(model, none, derating.derate(base, [])) }
+
 type Steps = List<Step> where 1 <= it.size <= 100, "must have 1 to 100 steps"
 data NewTable is Json { margin: Margin, steps: Steps }
 
 fn show_base(_: Person, edit tx: Tx, model: Name) -> TableView {
-  view(model, none, registry.base_table(edit tx, model))
+  base_view(model, registry.base_table(edit tx, model))
 }
 
 fn publish(owner: Owner, edit tx: Tx, new: NewTable) -> TableView {
@@ -58,7 +61,7 @@ fn publish(owner: Owner, edit tx: Tx, new: NewTable) -> TableView {
 
   base = Table(new.margin, new.steps) catch fault { fail refusals.of_fault(fault) }
   registry.publish(edit tx, owner, base)
-  view(owner.model, none, base)
+  base_view(owner.model, base)
 }
 
 // ## Overrides
@@ -70,11 +73,17 @@ data OverrideView is Json { steps: Override }
 fn show_merged(operator: Operator, edit tx: Tx, model: Name) -> TableView {
   claim if succeeds {
     any registry.merged_table(_, _, asked) returned merged {
-      asked == model and result.margin == merged.margin and result.steps == merged.steps
+      asked == model and registry.is_derated_as_read(result.margin, result.steps, model, merged)
     }
   }
 
-  view(model, operator.site, registry.merged_table(edit tx, operator.override_steps(), model))
+  merged = registry.merged_table(edit tx, operator.override_steps(), model)
+  derated_view(edit tx, operator, model, merged)
+}
+
+fn derated_view(edit tx: Tx, operator: Operator, model: Name, merged: Table) -> TableView {
+  at_site = operator.deratings().read_only()
+  view(model, operator.site, registry.derated(edit tx, at_site, model, merged))
 }
 
 fn show_override(operator: Operator, edit tx: Tx, model: Name) -> OverrideView {
@@ -86,11 +95,14 @@ fn show_override(operator: Operator, edit tx: Tx, model: Name) -> OverrideView {
 fn file_override(operator: Operator, edit tx: Tx, model: Name, new: NewOverride) -> TableView {
   claim if succeeds {
     any registry.file_override(_, _, filed_for, filed) returned merged {
-      filed_for == model and identical(filed, new.steps) and result.steps == merged.steps
+      filed_for == model
+        and identical(filed, new.steps)
+        and registry.is_derated_as_read(result.margin, result.steps, model, merged)
     }
   }
 
-  view(model, operator.site, registry.file_override(edit tx, operator, model, new.steps))
+  merged = registry.file_override(edit tx, operator, model, new.steps)
+  derated_view(edit tx, operator, model, merged)
 }
 
 fn withdraw_override(operator: Operator, edit tx: Tx, model: Name) {

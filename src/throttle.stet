@@ -127,7 +127,7 @@ pub data Change is Json, Row {
 // A site's changes to one table, by the names of their steps.
 pub type Override = Map<Name, Change>
 
-// Returns the table that a site's machines use. Fails with a Fault about a step that the override
+// Returns a site's table before any deratings. Fails with a Fault about a step that the override
 // names.
 pub fn merge(base: Table, override: Override) -> Table {
   // It's refused only if it has to be.
