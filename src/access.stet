@@ -171,7 +171,16 @@ pub data MergedStep is sql.Row {
   overridden: Bool,
 }
 
-// The steps of each visible override's table, merged so that the database can filter and sort them.
+// The visible overrides that no derating covers.
+pub fn visible_plain_overrides(person: Person) -> sql.Rows<Overrides> {
+  visible_overrides(person).where("""
+    not exists (
+      select 1 from {DeratedModels.rows()}
+      where derated_model.site = override.site and derated_model.model = override.model)
+    """)
+}
+
+// The steps of those overrides' tables, merged so that the database can filter and sort them.
 // The join is made here because its last table has every site's rows. Testing the site on that side
 // too made Postgres choose plans that were dozens of times slower.
 pub fn visible_merged_steps(person: Person) -> sql.Rows<MergedStep> {
@@ -181,7 +190,7 @@ pub fn visible_merged_steps(person: Person) -> sql.Rows<MergedStep> {
       coalesce(override_step.release, base_step.release) as release,
       coalesce(override_step.ceiling, base_step.ceiling) as ceiling,
       override_step.name is not null as overridden
-    from {visible_overrides(person)}
+    from {visible_plain_overrides(person)}
     join {base_tables()} using (model)
     join {base_steps()} using (model)
     left join {OverrideSteps.rows()} using (model, site, name)
@@ -213,6 +222,35 @@ pub fn Operator.deratings(self) -> sql.Writable<Deratings, sql.Everyone> {
 
 pub fn Agent.deratings(self) -> sql.Rows<Deratings> {
   Deratings.rows().read_only().where("site = {@site}")
+}
+
+pub fn visible_deratings(person: Person) -> sql.Rows<Deratings> {
+  Deratings.rows().read_only().where("site in (select site.name from {managed_sites(person)})")
+}
+
+// Only the database's triggers write these.
+pub type DeratedModels {}
+DeratedModels is tables.Shared { name = "derated_model" }
+
+pub fn visible_derated_models(person: Person) -> sql.Rows<DeratedModels> {
+  DeratedModels.rows().read_only().where("site in (select site.name from {managed_sites(person)})")
+}
+
+// The steps of each visible derated table, merged as above and then derated. `least` skips a null.
+pub fn visible_derated_steps(person: Person) -> sql.Rows<MergedStep> {
+  """
+    select model, site, margin, name,
+      coalesce(override_step.trip, base_step.trip) - coalesce(earlier, 0) as trip,
+      coalesce(override_step.release, base_step.release) - coalesce(earlier, 0) as release,
+      least(at_most, greatest(1,
+        coalesce(override_step.ceiling, base_step.ceiling)::bigint * coalesce(percent, 100) / 100
+      ))::integer as ceiling,
+      override_step.name is not null as overridden
+    from {visible_derated_models(person)}
+    join {base_tables()} using (model)
+    join {base_steps()} using (model)
+    left join {OverrideSteps.rows()} using (model, site, name)
+    """
 }
 
 // ## Saved searches

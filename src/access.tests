@@ -87,6 +87,26 @@ test "another site's operator can't tell that an override exists" {
   })
 }
 
+test "neither another site's operator nor an owner can tell that a derating exists" {
+  set_time_limit(5m)
+  two_worlds.run(with_server, worlds => {
+    Fleet { mo, ann, bo, .. } = scenes.set_up_fleet()
+    _ = scenes.derate(bo, "lima", "room", `{"earlier":10}`)
+    _ = bo.put("/searches/all", `{"subject":"steps","sort":"ceiling"}`)
+
+    _ = worlds.secretly(owner: ann, outsiders: [bo, mo], () => {
+      scenes.derate(ann, "oslo", "chiller", `{"percent":50}`)
+    })
+
+    worlds.also_get([
+      "/tables?limit=1&sort=-derated,-site",
+      "/tables?filter=steps.ceiling%3D1500",
+      "/steps?limit=2&sort=ceiling",
+      "/steps?filter=derated",
+    ])
+  })
+}
+
 // Each seed takes half a minute, so this doesn't try all of them.
 test "no request gets a 500" {
   set_time_limit(5m)

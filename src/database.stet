@@ -118,5 +118,43 @@ pub Migrations is db.Schema {
           primary key (site, name))
         """,
     ),
+    // The strictest of each number, for each model that a site derates. Working that out in every
+    // search took 3 to 20 s where sites had 100 deratings. Nothing here comes from a base table or
+    // an override, and triggers keep the rows, so that no writer can leave them behind.
+    db.step(
+      "create_derated_model",
+      """
+        create table derated_model (
+          site text not null,
+          model text not null,
+          earlier integer,
+          percent integer,
+          at_most integer,
+          primary key (site, model));
+        create index derated_model_by_id on derated_model ((model || '@' || site));
+
+        create function derate_site() returns trigger language plpgsql as $$
+        begin
+          delete from derated_model where site in (old.site, new.site);
+          insert into derated_model
+          select site, model.name, max(earlier), min(percent), min(at_most)
+          from derating join model on models is null or model.name = any(models)
+          where site in (old.site, new.site) group by site, model.name;
+          return null;
+        end $$;
+        create trigger derate_site after insert or update or delete on derating
+        for each row execute function derate_site();
+
+        create function derate_new_model() returns trigger language plpgsql as $$
+        begin
+          insert into derated_model
+          select site, new.name, max(earlier), min(percent), min(at_most)
+          from derating where models is null group by site;
+          return null;
+        end $$;
+        create trigger derate_new_model after insert on model
+        for each row execute function derate_new_model()
+        """,
+    ),
   ]
 }

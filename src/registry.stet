@@ -293,6 +293,7 @@ pub fn sources_of(edit tx: Tx, person: Person, wanted: [(Name, Name?)]) -> Sourc
     managed: access.managed_among(edit tx, person, wanted.filter_map(((_, site)) => site)),
     bases: base_tables(edit tx, wanted.map(((model, _)) => model)),
     overrides: overrides_of(edit tx, person, wanted),
+    deratings: deratings_covering(edit tx, person, wanted),
   }
 }
 
@@ -322,6 +323,30 @@ fn overrides_of(
   }
 
   overrides
+}
+
+data Covering is Row { model: Name, site: Name, derating: Derating }
+
+// This reads the deratings themselves, and not the summary of them that the search went by.
+fn deratings_covering(
+  edit tx: Tx,
+  person: Person,
+  wanted: [(Name, Name?)],
+) -> Map<(Name, Name), List<Derating>> {
+  at_sites = Set.of(wanted.filter_map(((model, site)) => site.map(name => (model, name)))).keys()
+  (models, sites) = (at_sites.map(((model, _)) => model), at_sites.map(((_, site)) => site))
+  rows = tx.all<Covering>("""
+    select model, site, earlier, percent, at_most
+    from unnest({models}::text[], {sites}::text[]) as wanted (model, site)
+    join {access.visible_deratings(person)} using (site)
+    where models is null or model = any(models)
+    """)
+  var covering = Map<(Name, Name), List<Derating>>()
+  for row in rows {
+    covering.get_or_insert((row.model, row.site), []).push(row.derating)
+  }
+
+  covering
 }
 
 // Only another program's writes can cause this. A machine is better off with no answer than with a

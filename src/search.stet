@@ -1,6 +1,8 @@
-// Searches over every base table, and the merged table of each override that the caller may see.
+// Searches over every base table, and each table that one of the caller's sites overrides or
+// derates.
 import error
 import filters { Sort }
+import format { Flat }
 import json { Json }
 import sql { Row }
 import server/db { PageRequest, Tx }
@@ -11,7 +13,6 @@ import server/row
 import server/slots
 import server/verbs { Verbs }
 import ./access { Person }
-import ./derating
 import ./names { Name }
 import ./registry
 import ./shown { FoundStep }
@@ -31,28 +32,34 @@ fn search_steps(person: Person, search: Search, paging: Paging) -> Response {
 }
 
 // ## What's searched
-// Hidden overrides are left out of these rows, so no filter, order or count can reach one. A
-// table's id is made of names, since a serial number would tell how many others there are.
+// Hidden overrides and deratings are left out of these rows, so no filter, order or count can reach
+// one. A table's id is made of names, since a serial number would tell how many others there are.
 
-data TableRow is Row { id: Text, model: Name, site: Name?, margin: Int }
+data TableRow is Row { id: Text, model: Name, site: Name?, margin: Int, derated: Bool }
 
 fn table_rows(person: Person) -> sql.Rows<TableRow> {
   """
-    select model as id, model, null as site, margin from {access.base_tables()}
+    select model as id, model, null as site, margin, false as derated from {access.base_tables()}
     union all
-    select model || '@' || site, model, site, margin
-    from {access.visible_overrides(person)} join {access.base_tables()} using (model)
+    select model || '@' || site, model, site, margin, false
+    from {access.visible_plain_overrides(person)} join {access.base_tables()} using (model)
+    union all
+    select model || '@' || site, model, site, margin, true
+    from {access.visible_derated_models(person)} join {access.base_tables()} using (model)
     """
 }
 
 fn step_rows(person: Person) -> sql.Rows<FoundStep> {
   """
     select model as table_id, model, null as site, margin, name, trip, release, ceiling,
-      false as overridden
+      false as overridden, false as derated
     from {access.base_tables()} join {access.base_steps()} using (model)
     union all
-    select model || '@' || site, model, site, margin, name, trip, release, ceiling, overridden
+    select model || '@' || site, model, site, margin, name, trip, release, ceiling, overridden, false
     from {access.visible_merged_steps(person)} merged
+    union all
+    select model || '@' || site, model, site, margin, name, trip, release, ceiling, overridden, true
+    from {access.visible_derated_steps(person)} derated
     """
 }
 
@@ -71,6 +78,7 @@ fn describe(person: Person, subject: Subject) -> db_query.Table {
         column("model", :text),
         column("site", :text),
         column("margin", :int),
+        column("derated", :bool),
       ],
       rule: filters.everything(),
       relations: [db_query.relation("steps", "id", "steps", "table_id")],
@@ -87,6 +95,7 @@ fn describe(person: Person, subject: Subject) -> db_query.Table {
         column("release", :int),
         column("ceiling", :int),
         column("overridden", :bool),
+        column("derated", :bool),
       ],
       rule: filters.everything(),
       key: ["table_id", "name"],
@@ -197,18 +206,21 @@ fn find_steps(
   Results { items: page.items, next: page.next, total: count(edit tx, query) }
 }
 
+data FoundTable { view: Flat<TableView>, derated: Bool }
+FoundTable is Json { writes_null = true }
+
 fn find_tables(
   edit tx: Tx,
   person: Person,
   query: Query,
   wanted: PageRequest,
-) -> Results<TableView> {
+) -> Results<FoundTable> {
   claim if succeeds {
     any registry.sources_of(_, _, _) returned sources {
       every item in result.items {
-        sources.table(item.model, item.site) is some(merged)
-          and sources.may_show(item.model, item.site, item.margin, merged.steps)
-          and derating.are_derated(item.steps, merged.steps, [])
+        view = item.view.value
+        sources.may_show(view.model, view.site, view.margin, view.steps)
+          and item.derated == sources.is_derated(view.model, view.site)
       }
     }
   }
@@ -217,17 +229,19 @@ fn find_tables(
   claim if succeeds {
     any Query.page_in<TableRow>(_, _, _, _) returned page {
       result.items.size == page.items.size and every at, found in page.items {
-        result.items[at].model == found.model and result.items[at].site == found.site
+        view = result.items[at].view.value
+        view.model == found.model and view.site == found.site
       }
     }
   }
 
   page = query.page_in<TableRow>(edit tx, wanted)
   sources = registry.sources_of(edit tx, person, page.items.map(found => (found.model, found.site)))
-  var items = List<TableView>()
-  for TableRow { model, site, .. } in page.items {
-    merged = sources.table(model, site) else fail unshowable()
-    items.push(table_routes.view(model, site, derating.derate(merged, [])))
+  var items = List<FoundTable>()
+  for TableRow { model, site, derated, .. } in page.items {
+    found = sources.table(model, site) else fail unshowable()
+    if derated != sources.is_derated(model, site) { fail unshowable() }
+    items.push(FoundTable { view: Flat(table_routes.view(model, site, found)), derated })
   }
 
   Results { items, next: page.next, total: count(edit tx, query) }

@@ -3,7 +3,7 @@ import tasks
 import server/db
 import server/scenarios { Reply, TestClient }
 import server/test_db
-import ./scenes { Fleet, critical, hot, override, publish, warm }
+import ./scenes { Fleet, critical, derate, hot, override, publish, warm, with_hot_room }
 import ./throttle { Step }
 
 with scenarios
@@ -24,10 +24,10 @@ fn with_overrides(scene: fn(Fleet)) {
   })
 }
 
-data FoundTable is json.Json { model: Text, site: Text? }
+data TableName is json.Json { model: Text, site: Text? }
 
 fn tables_in(reply: Reply) -> Text {
-  found = json.decode<List<FoundTable>>(reply.json_at("items"))
+  found = json.decode<List<TableName>>(reply.json_at("items"))
   found.map(each => "{each.model}:{each.site else "base"}").join(" ")
 }
 
@@ -67,13 +67,15 @@ test "steps are found and sorted by their merged values" {
   })
 }
 
-test "a table that's found is the one that's fetched" {
+test "a table that's found is the one that's fetched, and says whether it's derated" {
   with_overrides((Fleet { admin, .. }) => {
+    _ = derate(admin, "oslo", "room", `{"earlier":50,"models":["x1"]}`)
     found = admin.get("/tables")
     for at, path in [
       "/models/x1/table", "/sites/lima/tables/x1", "/sites/oslo/tables/x1", "/models/x2/table",
     ] {
-      expect found.json_at("items.{at}") == admin.get(path).body
+      fetched = admin.get(path).body.trim_suffix("}")
+      expect found.json_at("items.{at}") == "{fetched},\"derated\":{path.contains("oslo")}}"
     }
   })
 }
@@ -125,6 +127,8 @@ const probes: List<Text> = [
   "ceiling > 1233.5 and ceiling < 99999999999999999999999999.5",
   "not (overridden and trip != 901)",
   "release < trip and overridden",
+  "derated",
+  "not derated or trip < 0",
 ]
 
 // `cursors` are the admin's, and point at Rome's rows.
@@ -144,17 +148,21 @@ fn probe(person: TestClient, cursors: [(Str, Text)]) -> List<Text> {
   })
 }
 
-test "no odd filter or borrowed cursor tells an operator or an owner that an override is there" {
+test "no odd filter or borrowed cursor tells an outsider that an override or a derating is there" {
   with_overrides((Fleet { admin, mo, ann, .. }) => {
     _ = admin.put("/sites/rome", "")
-    _ = override(admin, "rome", "x1", `{"hot":{"trip":901,"release":-5,"ceiling":1234}}`)
+    (hidden, body) = each(
+      ("/sites/rome/overrides/x1", `{"steps":{"hot":{"trip":901,"release":-5,"ceiling":1234}}}`),
+      ("/sites/rome/deratings/room", `{"earlier":1000,"at_most":1234}`),
+    )
+    expect admin.put(hidden, body).status() == 200
     cursors = ["/steps?limit=1&sort=-site,ceiling", "/tables?limit=1&sort=-site"].map(path => {
       (path, admin.get("{path}&filter=site%3D'rome'%20or%20site%3D'oslo'").text_at("next"))
     })
 
     people = [ann, mo, admin]
     with_rome = people.map(person => probe(person, cursors))
-    expect admin.delete("/sites/rome/overrides/x1").status() == 204
+    expect admin.delete(hidden).status() == 204
     without = people.map(person => probe(person, cursors))
     expect with_rome[..2] == without[..2] and with_rome[2] != without[2]
   })
@@ -200,5 +208,98 @@ test "searches that are sent at once take turns, and each gets its own caller's 
     (people, sites) = ([ann, bo], ["oslo", "lima"])
     found = tasks.map_index(12, n => tables_in(people[n % 2].get("/tables")))
     for n, tables in found { expect tables == "x1:base x1:{sites[n % 2]} x2:base" }
+  })
+}
+
+// ## Deratings
+
+test "a derated table is found by its derated values, and only by its site's operators" {
+  with_hot_room((Fleet { ann, bo, .. }) => {
+    _ = override(ann, "oslo", "x1", `{"hot":{"ceiling":1500}}`)
+    for (person, total, derated) in [(ann, 4, 2), (bo, 2, 0)] {
+      expect person.get("/tables").int_at("total") == total
+      expect scenes.search(person, "/tables", "derated").int_at("total") == derated
+    }
+
+    found = scenes.search(ann, "/steps", "ceiling < 1900", "ceiling")
+    expect found.body
+      == `{"items":[{"table_id":"x1@oslo","model":"x1","site":"oslo","margin":50,`
+        + `"name":"hot","trip":800,"release":750,"ceiling":1350,"overridden":true,"derated":true},`
+        + `{"table_id":"x2@oslo","model":"x2","site":"oslo","margin":20,"name":"only","trip":850,`
+        + `"release":830,"ceiling":1799,"overridden":false,"derated":true}],"total":2}`
+    expect scenes.search(bo, "/steps", "ceiling < 1900", "ceiling").body == `{"items":[],"total":0}`
+
+    expect tables_in(scenes.search(ann, "/tables", sort: "-derated,-model"))
+      == "x2:oslo x1:oslo x2:base x1:base"
+    _ = ann.put(
+      "/searches/slow",
+      `{"subject":"steps","filter":"derated and ceiling < 1900","sort":"ceiling"}`,
+    )
+    expect ann.get("/searches/slow/results").body == found.body
+  })
+}
+
+test "a model that's added later is found derated, once it has a base table" {
+  with_hot_room((Fleet { admin, ann, .. }) => {
+    _ = derate(ann, "oslo", "room", `{"earlier":1000,"percent":1}`)
+    _ = derate(ann, "oslo", "cap", `{"at_most":7,"models":["x1"]}`)
+    _ = derate(admin, "lima", "cap", `{"at_most":7,"models":["x1"]}`)
+    for _ in 0..2 { expect admin.put("/models/x3", "").status() == 204 }
+    expect scenes.search(admin, "/tables", "model = 'x3'").int_at("total") == 0
+
+    _ = publish(
+      admin,
+      "x3",
+      [Step { name: "cold", trip: -2731, release: -2731, ceiling: 50 }],
+      margin: 0,
+    )
+    found = scenes.search(ann, "/steps", "trip < -3000")
+    expect steps_in(found) == "x3@oslo/cold" and found.int_at("items.0.ceiling") == 1
+    expect tables_in(scenes.search(admin, "/tables", "model = 'x3'")) == "x3:base x3:oslo"
+  })
+}
+
+test "a table counts as derated even if no value changed" {
+  with_hot_room((Fleet { ann, .. }) => {
+    agent = scenes.agent_with(scenes.add_key(ann, "oslo"))
+    _ = ann.delete("/sites/oslo/deratings/room")
+    _ = derate(ann, "oslo", "loose", `{"at_most":5000,"models":["x2"]}`)
+    expect scenes.numbers_in(agent.get("/agent/tables/x1")) == "700/650/3000 850/800/2000"
+    expect scenes.numbers_in(agent.get("/agent/tables/x2")) == "900/880/1999"
+
+    found = ann.get("/tables")
+    expect found.int_at("total") == 3 and tables_in(found) == "x1:base x2:base x2:oslo"
+    expect found.json_at("items.2")
+      == `{"model":"x2","site":"oslo","margin":20,"steps":[`
+        + `{"name":"only","trip":900,"release":880,"ceiling":1999}],"derated":true}`
+  })
+}
+
+test "a model that's added just as a site is derated or lifted is found as it's fetched" {
+  set_time_limit(2m)
+  scenes.with_server(() => {
+    admin = scenes.log_in("admin")
+    for site in ["oslo", "lima"] { _ = admin.put("/sites/{site}", "") }
+    _ = derate(admin, "lima", "room", `{"percent":50}`)
+    statuses = simulate(only: [], () => tasks.map_index(3, sender => match sender {
+      0 => admin.put("/models/x1", "").status()
+      1 => derate(admin, "oslo", "room", `{"percent":90}`).status()
+      else => admin.delete("/sites/lima/deratings/room").status()
+    }))
+
+    expect statuses == [204, 200, 204]
+    _ = publish(admin, "x1", [warm])
+    expect steps_in(admin.get("/steps")) == "x1/warm x1@oslo/warm"
+  })
+}
+
+test "a step that doesn't follow from the deratings themselves isn't shown" {
+  with_hot_room((Fleet { ann, .. }) => {
+    with db.Pool = db.new_pool(), db.Db = test_db.of_scene() {
+      db.transaction(tx => tx.execute("update derated_model set percent = 50"))
+    }
+
+    expect ann.get("/steps").status() == 500
+    expect scenes.numbers_in(ann.get("/sites/oslo/tables/x2")) == "850/830/1799"
   })
 }

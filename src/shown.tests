@@ -1,22 +1,33 @@
 import ./throttle { Change }
 
 const warm = Step { name: "warm", trip: 700, release: 650, ceiling: 3000 }
+const shown_warm = DeratedStep { name: "warm", trip: 700, release: 650, ceiling: 3000 }
 
 // No request can try this, since the search's SQL has already left such a table out.
 test "a site that isn't managed has no table, even if its override was loaded" {
   slower: Override = Map.of_pairs([("warm", Change { ceiling: 1500 })])
-  var sources = Sources { managed: Set(), bases: Map(), overrides: Map() }
+  var sources = Sources { managed: Set(), bases: Map(), overrides: Map(), deratings: Map() }
   sources.bases["x1"] = Table(50, [warm])
   sources.overrides[("x1", "oslo")] = slower
   expect sources.table("x1", "oslo") is none
-  expect sources.table("x1", none)?.steps == [warm]
+  expect sources.table("x1", none)?.steps == [shown_warm]
 
   sources.managed.add("oslo")
-  expect sources.table("x1", "oslo")?.steps == [Step { ..warm, ceiling: 1500 }]
+  expect sources.table("x1", "oslo")?.steps == [DeratedStep { ..shown_warm, ceiling: 1500 }]
+}
+
+test "a site that isn't managed has no table, even if its deratings were loaded" {
+  var sources = Sources { managed: Set(), bases: Map(), overrides: Map(), deratings: Map() }
+  sources.bases["x1"] = Table(50, [warm])
+  sources.deratings[("x1", "oslo")] = [Derating { percent: 50 }]
+  expect sources.table("x1", "oslo") is none
+
+  sources.managed.add("oslo")
+  expect sources.table("x1", "oslo")?.steps == [DeratedStep { ..shown_warm, ceiling: 1500 }]
 }
 
 test "a step is confirmed only if it's just as the merge has it" {
-  var sources = Sources { managed: Set(), bases: Map(), overrides: Map() }
+  var sources = Sources { managed: Set(), bases: Map(), overrides: Map(), deratings: Map() }
   sources.managed.add("oslo")
   sources.bases["x1"] = Table(50, [warm])
   sites: List<Name> = ["oslo", "lima"]
@@ -34,6 +45,7 @@ test "a step is confirmed only if it's just as the merge has it" {
     release: 650,
     ceiling: 1500,
     overridden: true,
+    derated: false,
   }
 
   expect sources.confirm([found])
@@ -43,6 +55,7 @@ test "a step is confirmed only if it's just as the merge has it" {
     FoundStep { ..found, ceiling: 3000 },
     FoundStep { ..found, margin: 0 },
     FoundStep { ..found, overridden: false },
+    FoundStep { ..found, derated: true },
   ] {
     expect not sources.confirm([found, wrong])
   }
