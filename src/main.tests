@@ -9,9 +9,38 @@ with scenarios
 
 const sites: List<Text> = ["oslo", "lima"]
 
-data Model { name: Text, margin: Int, base: List<Step>, overrides: Map<Text, Override> = Map() }
+data PlainDerating is json.Json { earlier: Int?, percent: Int?, at_most: Int?, models: List<Text>? }
+
+data Model {
+  name: Text,
+  margin: Int,
+  base: List<Step>,
+  overrides: Map<Text, Override> = Map(),
+  deratings: Map<(Text, Text), PlainDerating> = Map(),  // those that cover it, by site and name
+}
+
+fn Model.is_derated_at(self, site: Str) -> Bool { @deratings.any((key, _) => key.0 == site) }
+
+fn Model.has_table_at(self, site: Str) -> Bool { @overrides.has(site) or @is_derated_at(site) }
 
 fn Model.steps_at(self, site: Str) -> List<Step> {
+  var earlier = 0, percent = 100, at_most = 1_000_000
+  for (at, _), each in @deratings {
+    if at != site { continue }
+    earlier = max(earlier, each.earlier else 0)
+    percent = min(percent, each.percent else 100)
+    at_most = min(at_most, each.at_most else 1_000_000)
+  }
+
+  @merged_at(site).map(step => Step {
+    name: step.name,
+    trip: step.trip - earlier,
+    release: step.release - earlier,
+    ceiling: min(max(step.ceiling * percent / 100, 1), at_most),
+  })
+}
+
+fn Model.merged_at(self, site: Str) -> List<Step> {
   var steps = copy @base
   for edit step in steps {
     change = @overrides.get(site)?.get(step.name) else continue
@@ -24,7 +53,7 @@ fn Model.steps_at(self, site: Str) -> List<Step> {
 }
 
 fn Model.is_sound_at(self, site: Str) -> Bool {
-  steps = @steps_at(site)
+  steps = @merged_at(site)
   trips = steps.map(step => step.trip)
   trips.is_sorted()
     and Set.of(trips).size == trips.size
@@ -94,13 +123,44 @@ fn withdraw_one(edit model: Model, fleet: Fleet, site: Str) -> Int {
   expected
 }
 
+// Files or lifts one of three deratings. Most change values so little that filters still match
+// some.
+fn derate_one(edit rng: Rng, edit models: [Model], fleet: Fleet, site: Str) -> Int {
+  key: (Text, Text) = (site, "d{rng.below(3)}")
+  path = "/sites/{site}/deratings/{key.1}"
+  if rng.below(2) == 0 {
+    expected = if models.any(model => model.deratings.has(key)) { 204 } else { 404 }
+    expect fleet.admin.delete(path).status() == expected
+    for edit model in models { _ = model.deratings.swap_remove(key) }
+    return expected
+  }
+
+  new = PlainDerating {
+    earlier: if rng.below(2) == 0 { 1 + rng.below(5) } else { none },
+    percent: if rng.below(4) == 0 { 97 + rng.below(3) } else { none },
+    at_most: if rng.below(2) == 0 { 1950 + 10 * rng.below(7) } else { none },
+    models: if rng.below(2) == 0 { [models[rng.below(models.size)].name] } else { none },
+  }
+
+  expected = if (new.earlier else new.percent else new.at_most) is none { 400 } else { 200 }
+  expect fleet.admin.put(path, json.encode(new)).status() == expected
+  if expected == 400 { return expected }
+  for edit model in models {
+    _ = model.deratings.swap_remove(key)
+    if new.models is some(names) and not names.has(model.name) { continue }
+    model.deratings[key] = new
+  }
+
+  expected
+}
+
 fn expect_to_match(model: Model, fleet: Fleet) {
   for site in sites {
     expected = model.steps_at(site)
     expect steps_in(fleet.admin.get("/sites/{site}/tables/{model.name}")) == expected
 
     found = scenes.search(fleet.admin, "/steps", "site = '{site}'").json_at("items")
-    expect json.decode<List<Step>>(found) == if model.overrides.has(site) { expected } else { [] }
+    expect json.decode<List<Step>>(found) == if model.has_table_at(site) { expected } else { [] }
   }
 }
 
@@ -108,20 +168,24 @@ test "what's accepted, fetched and found follows a plain model" {
   set_time_limit(5m)
   scenes.with_fleet(fleet => {
     var rng = random.new(2027), seen = Set<Text>()
-    var model = Model { name: "x1", margin: 50, base: [scenes.warm, scenes.hot, scenes.critical] }
-    for _ in 0..300 {
+    var models = [
+      Model { name: "x1", margin: 50, base: [scenes.warm, scenes.hot, scenes.critical] },
+    ]
+    for _ in 0..420 {
       site = sites[rng.below(2)]
-      _ = seen.add(match rng.below(5) {
-        0 | 1 => "publish {publish_one(edit rng, edit model, fleet)}"
-        2 | 3 => "override {override_one(edit rng, edit model, fleet, site)}"
-        else => "withdraw {withdraw_one(edit model, fleet, site)}"
+      _ = seen.add(match rng.below(7) {
+        0 | 1 => "publish {publish_one(edit rng, edit models[0], fleet)}"
+        2 | 3 => "override {override_one(edit rng, edit models[0], fleet, site)}"
+        4 => "withdraw {withdraw_one(edit models[0], fleet, site)}"
+        else => "derate {derate_one(edit rng, edit models, fleet, site)}"
       })
 
-      expect_to_match(model, fleet)
+      expect_to_match(models[0], fleet)
     }
 
     for outcome in [
       "publish 200", "publish 409", "publish 422", "override 200", "override 422", "withdraw 204",
+      "derate 200", "derate 204",
     ] {
       expect seen.has(outcome)
     }
@@ -139,9 +203,16 @@ data PlainStep is json.Json {
   release: Int,
   ceiling: Int,
   overridden: Bool,
+  derated: Bool,
 }
 
-data PlainTable is json.Json { model: Text, site: Text?, margin: Int, steps: List<Step> }
+data PlainTable is json.Json {
+  model: Text,
+  site: Text?,
+  margin: Int,
+  steps: List<Step>,
+  derated: Bool,
+}
 
 fn PlainTable.id(self) -> Text {
   if @site is some(site) { "{@model}@{site}" } else { @model }
@@ -153,12 +224,13 @@ fn visible_tables(models: [Model], managed: Set<Text>) -> List<(PlainTable, List
   for model in models {
     var places: List<Text?> = [none]
     for site in managed {
-      if model.overrides.has(site) { places.push(site) }
+      if model.has_table_at(site) { places.push(site) }
     }
 
     for site in places {
       steps = model.steps_at(site else "no site")
-      shown = PlainTable { model: model.name, site, margin: model.margin, steps }
+      derated = model.is_derated_at(site else "no site")
+      shown = PlainTable { model: model.name, site, margin: model.margin, steps, derated }
       found.push(
         (
           shown,
@@ -171,6 +243,7 @@ fn visible_tables(models: [Model], managed: Set<Text>) -> List<(PlainTable, List
             release: step.release,
             ceiling: step.ceiling,
             overridden: model.overrides.get(site else "no site")?.get(step.name) is not none,
+            derated,
           }),
         )
       )
@@ -183,6 +256,7 @@ fn visible_tables(models: [Model], managed: Set<Text>) -> List<(PlainTable, List
 type Condition =
   | anything
   | changed
+  | derated
   | at_lima
   | not_at_oslo
   | trip_from(Int)
@@ -190,13 +264,14 @@ type Condition =
   | ceiling_is(Int)
 
 fn random_condition(edit rng: Rng) -> Condition {
-  match rng.below(7) {
+  match rng.below(8) {
     0 => :anything
     1 => :changed
     2 => :at_lima
     3 => :not_at_oslo
     4 => :trip_from(700 + rng.below(13))
     5 => :release_below(696 + rng.below(13))
+    6 => :derated
     else => :ceiling_is(1994 + rng.below(10))
   }
 }
@@ -205,6 +280,7 @@ fn Condition.filter(self) -> Text {
   match self {
     :anything => "true"
     :changed => "overridden"
+    :derated => "derated"
     :at_lima => "site = 'lima'"
     :not_at_oslo => "site != 'oslo'"
     :trip_from(trip) => "trip >= {trip}"
@@ -217,6 +293,7 @@ fn Condition.holds_of(self, step: PlainStep) -> Bool {
   match self {
     :anything => true
     :changed => step.overridden
+    :derated => step.derated
     :at_lima => step.site == "lima"
     :not_at_oslo => step.site != "oslo"
     :trip_from(trip) => step.trip >= trip
@@ -278,7 +355,7 @@ fn expect_searches_to_match(
 test "each person's results, counts and pages follow the model, as they gain and lose sites" {
   set_time_limit(5m)
   scenes.with_fleet(fleet => {
-    var rng = random.new(each(0..3)), models = List<Model>(), hidden_count = 0
+    var rng = random.new(each(0..3)), models = List<Model>(), hidden_count = 0, hidden_deratings = 0
     for name in ["x1", "x2"] {
       base = [Step { name: "s0", trip: 700, release: 690, ceiling: 2000 }]
       for path in ["/models/{name}", "/models/{name}/owners/mo"] { _ = fleet.admin.put(path, "") }
@@ -288,12 +365,13 @@ test "each person's results, counts and pages follow the model, as they gain and
 
     people = [fleet.ann, fleet.bo, fleet.mo, fleet.admin]
     var managed: List<Set<Text>> = [Set.of(sites[..1]), Set.of(sites[1..]), Set(), Set.of(sites)]
-    for _ in 0..120 {
+    for _ in 0..156 {
       (site, which, who) = (sites[rng.below(2)], rng.below(2), rng.below(3))
-      match rng.below(10) {
+      match rng.below(13) {
         0 | 1 | 2 => _ = publish_one(edit rng, edit models[which], fleet)
         3 => _ = withdraw_one(edit models[which], fleet, site)
         4 => toggle_operator(fleet, people[who], edit managed[who], site)
+        5 | 6 | 7 => _ = derate_one(edit rng, edit models, fleet, site)
         else => _ = override_one(edit rng, edit models[which], fleet, site)
       }
 
@@ -307,10 +385,14 @@ test "each person's results, counts and pages follow the model, as they gain and
       if models.any(model => model.overrides.any((at, _) => not managed[asker].has(at))) {
         hidden_count += 1
       }
+
+      if models.any(model => model.deratings.any((key, _) => not managed[asker].has(key.0))) {
+        hidden_deratings += 1
+      }
     }
 
     // Many of the searches had something to hide.
-    expect hidden_count >= 20
+    expect hidden_count >= 20 and hidden_deratings >= 20
   })
 }
 
