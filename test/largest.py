@@ -40,6 +40,11 @@ def override(site):
     assert admin.ok("PUT", f"/sites/{site}/overrides/{model}", {"steps": changes})["steps"] == merged
 
 
+def file_derating(derating):
+    body = {field: value for field, value in derating.items() if field != "name"}
+    return admin.ok("PUT", f"/sites/{sites[0]}/deratings/{derating['name']}", body)
+
+
 model, sites = longest("model", 0), [longest("site", n) for n in range(SITE_COUNT)]
 steps = [
     {"name": longest("step", n), "trip": 99_901 + n, "release": -2731, "ceiling": 1_000_000 - n}
@@ -103,3 +108,26 @@ with server() as admin, ThreadPoolExecutor(4) as pool:
     found = search("/steps", filter=f"{of_others} and ceiling = 999999")
     assert [(each["model"], each["trip"]) for each in found["items"]] == [(other, 99_900) for other in models]
     assert [each["steps"] for each in search("/tables", filter=of_others)["items"]] == [merged] * 100
+
+    # A site with as many deratings as it may have, each of which names as many models as it may.
+    deratings = f"/sites/{sites[0]}/deratings"
+    filed = [
+        {"name": longest("derating", n), "earlier": 901 + n, "percent": 99, "at_most": 1_000_000, "models": models}
+        for n in range(100)
+    ]
+    timed("file 100 deratings", lambda: list(pool.map(file_derating, filed)))
+    assert admin.call("PUT", f"{deratings}/another", {"earlier": 1})[0] == 409
+    assert timed("replace one", file_derating, filed[0]) == filed[0]
+    assert timed("list them", admin.ok, "GET", deratings) == {"items": filed}
+
+    derated = [
+        {**step, "trip": step["trip"] - 1000, "release": -3730, "ceiling": step["ceiling"] * 99 // 100}
+        for step in merged
+    ]
+    agent = admin.add_agent(sites[0])
+    assert timed("fetch derated", agent.ok, "GET", f"/agent/tables/{models[0]}")["steps"] == derated
+    path = f"/sites/{sites[0]}/overrides/{models[0]}"
+    assert timed("override derated", admin.ok, "PUT", path, {"steps": changes})["steps"] == derated
+    assert [each["steps"] for each in search("/tables", filter="derated")["items"]] == [derated] * 100
+    assert len(search("/steps", filter="derated and trip = 98900")["items"]) == 100
+    timed("lift one", admin.ok, "DELETE", f"{deratings}/{filed[0]['name']}")

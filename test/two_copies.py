@@ -1,5 +1,6 @@
 #!/usr/bin/env python3
-"""Races overrides against base tables through two copies of the server, while agents fetch."""
+"""Races overrides against base tables through two copies of the server, while agents fetch.
+Then races deratings against new models."""
 from concurrent.futures import ThreadPoolExecutor
 
 from harness import server
@@ -43,3 +44,17 @@ with server(0) as first, server(1) as second, ThreadPoolExecutor(20) as pool:
         if published == 409:
             for site in SITES:
                 second.ok("DELETE", f"/sites/{site}/overrides/x1")
+
+    # However these interleave, a search finds each new model derated at just the sites that say so.
+    for turn in range(20):
+        model, derated = f"new{turn}", SITES[turn % 2::2]
+        calls = [("PUT", f"/sites/{site}/deratings/room", {"percent": 50}) for site in derated]
+        if turn > 0:
+            calls += [("DELETE", f"/sites/{site}/deratings/room") for site in SITES if site not in derated]
+        calls.insert(turn % len(calls), ("PUT", f"/models/{model}"))
+        for sent in [pool.submit(copies[n % 2].ok, *call) for n, call in enumerate(calls)]:
+            sent.result()
+
+        first.ok("PUT", f"/models/{model}/table", base(3000))
+        found = second.ok("GET", f"/tables?filter=derated%20and%20model%3D'{model}'")["items"]
+        assert [each["site"] for each in found] == derated, found
