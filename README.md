@@ -35,6 +35,19 @@ In another shell, log in, publish a table, override it and fetch it as an agent:
     key=$(call POST /sites/oslo/keys '{"label": "rack 1", "password": "choose-a-long-secret"}' | field key)
     curl -si -H "Authorization: Bearer $key" $api/agent/tables/x1
 
+### Removing an admin
+
+No route removes an admin. To replace one:
+
+1. Start the server with a new `ADMIN_NAME` and `ADMIN_PASSWORD`, which adds another admin.
+2. As the new admin, revoke any agents' keys that you don't want the old one to keep, since those go on
+   working. `GET /users` gives the old admin's id, and each site's list of keys gives their makers' ids.
+3. Delete the account, whose sessions then stop working at once:
+
+       psql "$DATABASE_URL" -c "delete from st_member where name = 'admin'"
+
+Starting the server with the old name again doesn't bring it back. Users that it added stay.
+
 ## Routes
 
 The admin counts as an owner of every model and an operator of every site.

@@ -1,4 +1,6 @@
-import server/scenarios { anonymous, as_user }
+import server/db
+import server/scenarios { anonymous, as_user, kill, start }
+import server/test_db
 import ./scenes { credentials, with_server }
 
 with scenarios
@@ -36,5 +38,28 @@ test "a new password ends the old sessions, and logging out ends the new one" {
 
     expect after.post("/logout", "").status() == 204
     expect after.get("/users").status() == 401
+  })
+}
+
+// These are the steps that README.md gives.
+test "an admin is removed in the database, and stays removed" {
+  scenes.with_fleet(fleet => {
+    agent = scenes.agent_with(scenes.add_key(fleet.admin, "oslo"))
+    _ = fleet.admin.put("/searches/all", `{"subject":"steps"}`)
+    kill()
+    start(["ADMIN_NAME=next", "ADMIN_PASSWORD=the password of next"])
+    next = scenes.log_in("next")
+    expect next.delete("/users/admin").status() == 403
+
+    with db.Pool = db.new_pool(), db.Db = test_db.of_scene() {
+      db.transaction(tx => tx.execute("delete from st_member where name = 'admin'"))
+    }
+
+    expect fleet.admin.get("/users").status() == 401 and next.get("/users").status() == 200
+    expect agent.get("/agent/tables/x1").status() == 200
+
+    kill()
+    start(["ADMIN_NAME=admin", "ADMIN_PASSWORD=the password of admin"])
+    expect anonymous().post("/login", credentials("admin")).status() == 401
   })
 }
