@@ -1,8 +1,8 @@
 # Throttle Table Registry
 
 An HTTP service on Postgres that keeps a fleet's clock-throttling tables. Owners publish a base table for
-each hardware model, operators override some of its steps for their sites, and machine agents fetch the
-merged table. A change that would break a table is refused. Temperatures are whole tenths of a degree
+each hardware model, operators override some of its steps or derate their whole sites, and machine agents
+fetch the result. A change that would break a table is refused. Temperatures are whole tenths of a degree
 Celsius, and ceilings are whole megahertz. NOTES.md has the rules, and what was decided where SPEC.md is
 silent.
 
@@ -14,9 +14,10 @@ a development database:
     ADMIN_NAME=admin ADMIN_PASSWORD=choose-a-long-secret stet run
 
 In production, set `DATABASE_URL`, and `HOST`, `PORT` and `HOSTS` (the names that it answers to). Tokens
-travel in the clear, so put it behind TLS. Any number of copies can share a database.
+travel in the clear, so put it behind TLS. Any number of copies can share a database. A build from before
+deratings ignores them, so upgrade every copy before anyone files one.
 
-In another shell, log in, publish a table, override it and fetch it as an agent:
+In another shell, log in, publish a table, override it, derate it and fetch it as an agent:
 
     api=http://127.0.0.1:8080
     field() { python3 -c "import json, sys; print(json.load(sys.stdin)['$1'])"; }
@@ -30,6 +31,7 @@ In another shell, log in, publish a table, override it and fetch it as an agent:
       {"name": "hot", "trip": 850, "release": 800, "ceiling": 2000}]}'
     call PUT /sites/oslo/overrides/x1 '{"steps": {"hot": {"ceiling": 1500}}}'
     call PUT /sites/oslo/overrides/x1 '{"steps": {"hot": {"ceiling": 3100}}}'  # 422, with "step": "hot"
+    call PUT /sites/oslo/deratings/room '{"earlier": 50, "percent": 90}'
     call GET '/steps?filter=ceiling%3C2500&sort=-ceiling'
 
     key=$(call POST /sites/oslo/keys '{"label": "rack 1", "password": "choose-a-long-secret"}' | field key)
@@ -64,9 +66,10 @@ The admin counts as an owner of every model and an operator of every site.
 | | `GET /searches/:name/results` | Runs one |
 | An owner | `PUT /models/:model/table` | Replaces the base table, whose steps go from coolest to hottest |
 | An operator | `GET`, `PUT`, `DELETE /sites/:site/overrides/:model` | The site's override: for each step, any of `trip`, `release` and `ceiling` |
-| | `GET /sites/:site/tables/:model` | Shows the merged table |
+| | `GET /sites/:site/deratings`, `GET`, `PUT`, `DELETE /sites/:site/deratings/:name` | The site's deratings (below), listed by name |
+| | `GET /sites/:site/tables/:model` | Shows the site's table |
 | | `GET`, `POST /sites/:site/keys`, `DELETE /sites/:site/keys/:id` | Agents' keys. A new one takes a `label` and your `password`, and is shown once |
-| An agent | `GET /agent/tables/:model` | Fetches its site's merged table. To learn of changes, poll with the ETag in `If-None-Match`, which gets 304 until there is one |
+| An agent | `GET /agent/tables/:model` | Fetches its site's table. To learn of changes, poll with the ETag in `If-None-Match`, which gets 304 until there is one |
 | The admin | `GET`, `POST /users`, `DELETE /users/:user` | A new user has a `name` and a `password` |
 | | `PUT /models/:model`, `PUT /sites/:site` | Adds a model or a site |
 | | `PUT`, `DELETE /models/:model/owners/:user` and `/sites/:site/operators/:user` | Says who owns or manages it |
@@ -78,20 +81,55 @@ it clashes with if there is one, and a `code`: `ceiling_rises`, `trip_out_of_ord
 names nothing. But by seeing which tables get one, **an owner can work out the exact values of overrides at
 sites that they don't manage**. NOTES.md says how much that gives away.
 
+## Deratings
+
+A site's table is the base table, then its override, then the deratings that cover the model. So a derating
+follows the tables as they change. It has at least one of the first three of these:
+
+| Field | Range | What it does |
+|-|-|-|
+| `earlier` | 1 to 1,000 | Is taken off every trip and release |
+| `percent` | 1 to 99 | Cuts every ceiling to that share, rounded down but at least 1 |
+| `at_most` | 1 to 1,000,000 | Caps every ceiling, after `percent` |
+| `models` | 1 to 100 different names | Limits it to those models. Without it, it covers all, including any added later |
+
+Several don't add up: the largest `earlier`, the smallest `percent` and the smallest `at_most` apply, once.
+Base tables and overrides are judged, and read back, as if there were no deratings.
+
+Any other body gets 400. A model that isn't registered gets 422 `unknown_model`, with the first such as
+`model`. A site may have 100 deratings, and another gets 409 `too_many_deratings`.
+
 ## Searching
 
-A search covers every base table, whose `site` is null, and the merged table of each override at your
-sites. It takes `filter`, `sort`, `limit` (up to 100) and `after`. It returns `items`, the `total` on all
+A search covers every base table, whose `site` is null, and each table that one of your sites overrides or
+derates, with its derated values. `derated` is true if a derating covers the table, even if no value changed.
+A search takes `filter`, `sort`, `limit` (up to 100) and `after`. It returns `items`, the `total` on all
 pages and, if there are more, the `next` to pass as `after`. Other lists, apart from keys, are paged in
 the same way.
 
 | | Fields | A filter | An order |
 |-|-|-|-|
-| `/steps` | `model`, `site`, `name`, `trip`, `release`, `ceiling`, `margin`, `overridden`, `table_id` | `site = "oslo" and (trip >= 850 or overridden)` | `-ceiling,model` |
-| `/tables` | `model`, `site`, `margin`, `id`, and any of the above through `steps` | `steps.any(trip < 900 and ceiling <= 1500)` | `steps.trip` |
+| `/steps` | `model`, `site`, `name`, `trip`, `release`, `ceiling`, `margin`, `overridden`, `derated`, `table_id` | `site = "oslo" and (trip >= 850 or overridden)` | `-ceiling,model` |
+| `/tables` | `model`, `site`, `margin`, `derated`, `id`, and any of the above through `steps` | `steps.any(trip < 900 and ceiling <= 1500)` | `steps.trip` |
 
 A filter may also use `not`, `!=`, `in (…)`, `contains`, `starts_with` and `like`. An order through `steps`
 goes by a table's lowest value, or with a minus sign by its highest.
+
+These are the times with 1,000 derated sites and 40 models of eight steps, which make 40,040 tables and
+320,320 steps. They're for a page of 100 with its total, on four cores that also ran Postgres 15.
+`SITES=1000 stet test --scripts` has test/derated_fleet.py run such searches.
+
+| Search | The admin, who sees every site | An operator of one site |
+|-|-|-|
+| Tables, by their own fields | 0.05 s | 0.01 s |
+| Tables, mentioning `steps` once or twice | 0.1 to 0.9 s | 0.02 s |
+| Tables, mentioning `steps` six times | 0.7 to 3.6 s | 0.1 s |
+| Steps of one site or one model | 0.02 s | 0.01 s |
+| All steps, filtered or sorted by their values | 0.2 to 0.3 s | 0.01 s |
+| All steps, with 490 conditions on `ceiling` | 13 to 16 s | 0.15 s |
+
+A search reads a summary of each site's deratings, which the database keeps up to date, so it takes as long
+with 100 deratings at a site as with one.
 
 ## What's proved, and what isn't
 
@@ -108,10 +146,17 @@ were read, or ends at the rows that are handed over to be saved.
   that problem. Putting that in the 422 is only tested.
 - Neither can crash.
 
+**Proved of deratings,** for every table and any number of them (src/derating.stet):
+- They never raise a trip, a release or a ceiling, and the derated table keeps the rules above. At a
+  temperature that would have tripped a step, it's still tripped, and allows no higher a clock.
+- Each value is the lowest that any one of them gives, so they don't add up. The margin and the steps' names
+  and order stay. With none, the table is unchanged.
+- Working that out can't fail or crash. Finding the deratings that cover a model is only tested.
+
 **Proved of changes** (src/registry.stet and src/stored.stet):
 - The override that's saved is exactly the one that was sent and merged, with nothing left of the last one.
   It's accepted if it fits the base table, and only then.
-- No change to a site alters the base table, or leaves that site's rows breaking a rule. Apart from the
+- No change to an override alters the base table, or leaves that site's rows breaking a rule. Apart from the
   library's writes, such as of accounts and keys, the compiler refuses any that src/main.stet doesn't list.
 - The base table that's saved is exactly the one that was sent and checked. It's published only once the
   override of each site in the database's list has been read and found to fit, and gets `breaks_override`
@@ -121,16 +166,19 @@ were read, or ends at the rows that are handed over to be saved.
 
 **Checked on every fetch and search,** by checks that are proved to be made. If one fails, as when another
 program has broken the stored rows, the caller gets 500 and not a bad or a hidden table.
-- A fetched table is merged from the stored rows by the proved code, and so is each table that a search
-  shows. Each step that a search shows has the values that such a merge gives it.
+- A fetched table is merged and derated from the stored rows by the proved code, and so is each table that a
+  search shows. Each step that a search shows has the values that this gives it, and says truly whether any
+  of the deratings that were read covers it.
 - Each table or step on a page is a base table's, or is from a site that a second query has found among the
   caller's.
 
 **Only tested:**
 - Which tables and steps a search matches, their order, the `total` and where the pages end. SQL works
-  those out, with its own merging. src/access.stet gives it only the overrides of the caller's sites, and
-  tests compare each person's pages with a plain model, and outsiders' replies with and without a hidden
-  override. How long a search or a publish takes isn't hidden.
+  those out, with its own merging and derating. src/access.stet gives it only the overrides and deratings of
+  the caller's sites, and tests compare each person's pages with a plain model, and outsiders' replies with
+  and without a hidden override or derating. How long a search or a publish takes isn't hidden.
+- Saving and lifting deratings, their limits, and that a lifted one leaves nothing behind, in tables or in
+  searches. They're in the runs of random changes, and are raced against one another and against new models.
 - Who owns or manages what, who may call what, and agents' keys. The checks above trust the one rule for
   who manages a site.
 - The statements that save and load tables, and that a refused change saves nothing. Runs of random changes
@@ -141,4 +189,4 @@ program has broken the stored rows, the caller gets 500 and not a bad or a hidde
   every step 0.3 to 2 s, and one that mentions `steps` six times 2 s, or 14 s with 480 `like` conditions.
   Checking a page of steps adds about 5 ms, or 0.1 s for the largest page.
 - That one person's slow searches hold up neither anyone else's nor an agent. Two people's can take every
-  turn to search.
+  turn to search. With 1,000 sites, an owner who kept 16 publishes going delayed agents by up to 5 s.
