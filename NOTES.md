@@ -2,7 +2,9 @@
 
 ## Open questions
 
-None.
+- Should a step be dropped if the rest of the override doesn't fit without it? Say that a site holds `warm`
+  to 1,800 and `hot` to 1,500, and the base table gives `hot` 2,000. Dropping `hot` would let a hotter machine
+  run faster. The ticket lists no such refusal, but rules 1 and 4 outrank it, so the drop gets 422.
 
 ## Rules that must always hold
 
@@ -10,8 +12,9 @@ None.
    step, and the ceiling never rises.
 2. Every step releases at least the table's margin below its trip.
 3. My override changes only the steps that I named, and only the values that I gave.
-4. A change that would break a site's table is refused and saves nothing, whether it's an override or a
-   new base table, and even if both arrive at once. A refused override names the offending step.
+4. A change that would break a site's table is refused and saves nothing, whether it's an override, a
+   dropped step or a new base table, and even if they arrive at once. A refused override or drop names the
+   offending step.
 5. No search, count or page reveals or counts an override from a site that I don't manage. A refused
    base table never names such a site or its steps, though the refusal itself tells (see below).
 6. Only a model's owners change its base table, and only a site's operators change its overrides and
@@ -22,6 +25,8 @@ None.
 10. No search, count, page or refusal reveals a derating at a site that I don't manage.
 11. Base tables and overrides are accepted or refused exactly as if there were no deratings, and no table
     gets a derating refused.
+12. Dropping a step changes no other step of my override, no base table and no other site.
+13. Two operators who drop different steps at the same moment never undo each other's change.
 
 ## Other rules
 
@@ -57,7 +62,9 @@ None.
 - A site has one override for each model, which has to name a step. A PUT replaces all of it, as it does a
   base table, and the last one wins, even with `If-Match`.
 - An override may name a step and give it no value. That step counts as overridden, and a base table can't
-  drop it.
+  leave it out until the site has dropped it.
+- Dropping a step is judged as filing the rest of the override would be, so without any deratings. Two
+  overridden steps may each need the other, and can then only go together, by a PUT or by withdrawing.
 - A site that neither overrides nor derates a model uses the base table, and has no row of its own for it
   in a search.
 - A PUT replaces all of a derating. A `null` in one gets 400, and its `models` read back in the order given.
