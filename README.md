@@ -66,6 +66,7 @@ The admin counts as an owner of every model and an operator of every site.
 | | `GET /searches/:name/results` | Runs one |
 | An owner | `PUT /models/:model/table` | Replaces the base table, whose steps go from coolest to hottest |
 | An operator | `GET`, `PUT`, `DELETE /sites/:site/overrides/:model` | The site's override: for each step, any of `trip`, `release` and `ceiling` |
+| | `DELETE /sites/:site/overrides/:model/steps/:step` | Drops one step from the override (below), and returns the site's table |
 | | `GET /sites/:site/deratings`, `GET`, `PUT`, `DELETE /sites/:site/deratings/:name` | The site's deratings (below), listed by name |
 | | `GET /sites/:site/tables/:model` | Shows the site's table |
 | | `GET`, `POST /sites/:site/keys`, `DELETE /sites/:site/keys/:id` | Agents' keys. A new one takes a `label` and your `password`, and is shown once |
@@ -80,6 +81,11 @@ it clashes with if there is one, and a `code`: `ceiling_rises`, `trip_out_of_ord
 `breaks_override`, with the `site`, `step` and `problem` if you manage that site. If you don't, the 409
 names nothing. But by seeing which tables get one, **an owner can work out the exact values of overrides at
 sites that they don't manage**. NOTES.md says how much that gives away.
+
+A step that's dropped from an override follows the base table again, and the other steps stay as they were
+filed. Dropping the last one withdraws the override. A step that the override doesn't name gets 404. If the
+other steps wouldn't fit without it, the drop gets the same 422 as filing them would, and changes nothing.
+Its `step` is then one that's still overridden, and its `neighbor` is the one that you tried to drop.
 
 ## Deratings
 

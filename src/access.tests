@@ -2,7 +2,7 @@
 import sim
 import server/access_test { Customer }
 import server/request_search
-import server/scenarios
+import server/scenarios { TestClient }
 import server/test_db
 import server/two_worlds
 import ./scenes {
@@ -19,7 +19,13 @@ fn set_up_site(name: Str) -> Customer {
 
   operator = scenes.add_operator(admin, name, site)
   spare = scenes.add_operator(admin, "{name}-spare", site)
-  _ = override(operator, site, "x1", `{"hot":{"trip":860,"release":790,"ceiling":1500}}`)
+  _ = override(
+    operator,
+    site,
+    "x1",
+    `{"warm":{"trip":690,"release":600,"ceiling":2800},"hot":{"trip":860,"release":790,"ceiling":1500}}`,
+  )
+  _ = scenes.drop_step(operator, site, "x1", "warm")
   _ = scenes.derate(
     operator,
     site,
@@ -65,19 +71,31 @@ test "each route keeps sites apart" {
   access_test.run(with_server, set_up_site, exceptions, read_rows: test_db.rows)
 }
 
+// `two_worlds` runs past the test runner's limits when it makes up this route's three names, so the
+// scenes leave it out of that search and call `try_drops`.
+const drop_route: Str = "DELETE /sites/:site/overrides/:model/steps/:step"
+
+// Bo's drop of `critical` at Lima works, and the rest are refused.
+fn try_drops(outsider: TestClient) {
+  for site in ["oslo", "lima"] {
+    for step in ["hot", "critical"] { _ = scenes.drop_step(outsider, site, "x1", step) }
+  }
+}
+
 // A model's owner can tell, if it's in the way of their new base table. registry.tests shows what
 // they can learn from that.
 test "another site's operator can't tell that an override exists" {
   set_time_limit(5m)
-  two_worlds.run(with_server, worlds => {
+  two_worlds.run(with_server, except: [drop_route], worlds => {
     Fleet { ann, bo, .. } = scenes.set_up_fleet()
-    _ = override(bo, "lima", "x1", `{"warm":{"ceiling":2500}}`)
+    _ = override(bo, "lima", "x1", `{"warm":{"ceiling":2500},"critical":{}}`)
     _ = bo.put("/searches/all", `{"subject":"steps","sort":"ceiling"}`)
 
     _ = worlds.secretly(owner: ann, outsiders: [bo], () => {
       override(ann, "oslo", "x1", `{"hot":{"ceiling":1500}}`)
     })
 
+    try_drops(bo)
     worlds.also_get([
       "/tables?limit=1&sort=-site",
       "/tables?filter=steps.ceiling%3D1500",
@@ -89,15 +107,17 @@ test "another site's operator can't tell that an override exists" {
 
 test "neither another site's operator nor an owner can tell that a derating exists" {
   set_time_limit(5m)
-  two_worlds.run(with_server, worlds => {
+  two_worlds.run(with_server, except: [drop_route], worlds => {
     Fleet { mo, ann, bo, .. } = scenes.set_up_fleet()
     _ = scenes.derate(bo, "lima", "room", `{"earlier":10}`)
+    _ = override(bo, "lima", "x1", `{"critical":{}}`)
     _ = bo.put("/searches/all", `{"subject":"steps","sort":"ceiling"}`)
 
     _ = worlds.secretly(owner: ann, outsiders: [bo, mo], () => {
       scenes.derate(ann, "oslo", "chiller", `{"percent":50}`)
     })
 
+    for outsider in [mo, bo] { try_drops(outsider) }
     worlds.also_get([
       "/tables?limit=1&sort=-derated,-site",
       "/tables?filter=steps.ceiling%3D1500",

@@ -179,6 +179,20 @@ pub fn withdraw_override(edit tx: Tx, operator: Operator, model: Name) {
   })
 }
 
+// Takes one step out of the site's override, and returns the merged table. Fails with 404 if the
+// override doesn't name the step, and with 422 if the rest of it doesn't fit the base table alone.
+pub fn drop_step(edit tx: Tx, operator: Operator, model: Name, step: Name) -> Table {
+  change_site(edit tx, operator, model, rows => {
+    if not rows.override.steps.has(step) { fail error.not_found() }
+    base = rows.base.to_table() else fail damaged(model)
+    var rest = rows.override.to_override() else fail damaged(model)
+    rest.swap_remove(step)
+    merged = throttle.merge(base, rest) catch fault { fail refusals.of_fault(fault) }
+    rows.override = if rest.is_empty() { OverrideRows {} } else { OverrideRows.of(rest) }
+    merged
+  })
+}
+
 fn change_site<T: Owned>(
   edit tx: Tx,
   operator: Operator,

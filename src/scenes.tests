@@ -70,6 +70,10 @@ pub fn override(operator: TestClient, site: Str, model: Str, changes: Str) -> Re
   operator.put("/sites/{site}/overrides/{model}", "\{\"steps\":{changes}}")
 }
 
+pub fn drop_step(operator: TestClient, site: Str, model: Str, step: Str) -> Reply {
+  operator.delete("/sites/{site}/overrides/{model}/steps/{step}")
+}
+
 pub fn derate(operator: TestClient, site: Str, name: Str, body: Str) -> Reply {
   operator.put("/sites/{site}/deratings/{name}", body)
 }

@@ -115,6 +115,13 @@ pub fn OverrideRows.of(changes: Override) -> OverrideRows {
   rows
 }
 
+// Returns none if a row's name isn't one that a step can have.
+pub fn OverrideRows.to_override(self) -> Override? {
+  var override: Override = Map()
+  for name, change in @steps { override[try Name.of(name)] = change }
+  override
+}
+
 pub fn OverrideRows.is_valid(self) -> Bool { (@filed is none) == @steps.is_empty() }
 
 // Whether the rows have each of the override's changes and no others.

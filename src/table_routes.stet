@@ -19,6 +19,7 @@ pub fn add_routes(edit router: http.Router<Text>) {
   router.with_errors(refusals.respond, group => {
     group.change("PUT /models/:model/table", publish)
     group.change("PUT /sites/:site/overrides/:model", file_override)
+    group.change("DELETE /sites/:site/overrides/:model/steps/:step", drop_step)
   })
 }
 
@@ -107,4 +108,9 @@ fn file_override(operator: Operator, edit tx: Tx, model: Name, new: NewOverride)
 
 fn withdraw_override(operator: Operator, edit tx: Tx, model: Name) {
   registry.withdraw_override(edit tx, operator, model)
+}
+
+fn drop_step(operator: Operator, edit tx: Tx, model: Name, step: Name) -> TableView {
+  merged = registry.drop_step(edit tx, operator, model, step)
+  derated_view(edit tx, operator, model, merged)
 }
