@@ -88,6 +88,21 @@ fn random_override(edit rng: Rng) -> Override {
   override
 }
 
+// Moves all the steps together, which always fits, but often leaves one that needs its neighbor.
+fn shifted_override(edit rng: Rng, base: [Step]) -> Override {
+  (later, faster) = (rng.below(9) - 4, rng.below(9) - 4)
+  Map.of(base, step => {
+    (
+      step.name,
+      Change {
+        trip: step.trip + later,
+        release: step.release + later,
+        ceiling: step.ceiling + faster,
+      },
+    )
+  })
+}
+
 // Each of these makes one change, and returns the status that it should get and did.
 
 fn publish_one(edit rng: Rng, edit model: Model, fleet: Fleet) -> Int {
@@ -109,7 +124,12 @@ fn publish_one(edit rng: Rng, edit model: Model, fleet: Fleet) -> Int {
 
 fn override_one(edit rng: Rng, edit model: Model, fleet: Fleet, site: Str) -> Int {
   var next = copy model
-  changes = random_override(edit rng)
+  changes = if rng.below(4) == 0 {
+    shifted_override(edit rng, model.base)
+  } else {
+    random_override(edit rng)
+  }
+
   next.overrides[site] = changes
   expected = if changes.is_empty() { 400 } else if next.is_sound_at(site) { 200 } else { 422 }
   expect scenes.override(fleet.admin, site, model.name, json.encode(changes)).status() == expected
@@ -120,6 +140,22 @@ fn override_one(edit rng: Rng, edit model: Model, fleet: Fleet, site: Str) -> In
 fn withdraw_one(edit model: Model, fleet: Fleet, site: Str) -> Int {
   expected = if model.overrides.swap_remove(site) is none { 404 } else { 204 }
   expect fleet.admin.delete("/sites/{site}/overrides/{model.name}").status() == expected
+  expected
+}
+
+fn drop_one(edit rng: Rng, edit model: Model, fleet: Fleet, site: Str) -> Int {
+  step = "s{rng.below(4)}"
+  var next = copy model, rest = model.overrides.get(site) else Map()
+  was_named = rest.swap_remove(step) is not none
+  if rest.is_empty() { _ = next.overrides.swap_remove(site) } else { next.overrides[site] = rest }
+  expected = if not was_named { 404 } else if next.is_sound_at(site) { 200 } else { 422 }
+  reply = scenes.drop_step(fleet.admin, site, model.name, step)
+  expect reply.status() == expected
+  if expected == 200 {
+    model = next
+    expect steps_in(reply) == model.steps_at(site)
+  }
+
   expected
 }
 
@@ -159,6 +195,12 @@ fn expect_to_match(model: Model, fleet: Fleet) {
     expected = model.steps_at(site)
     expect steps_in(fleet.admin.get("/sites/{site}/tables/{model.name}")) == expected
 
+    filed = fleet.admin.get("/sites/{site}/overrides/{model.name}")
+    match model.overrides.get(site) {
+      some(changes) => expect json.decode<Override>(filed.json_at("steps")) == changes
+      none => expect filed.status() == 404
+    }
+
     found = scenes.search(fleet.admin, "/steps", "site = '{site}'").json_at("items")
     expect json.decode<List<Step>>(found) == if model.has_table_at(site) { expected } else { [] }
   }
@@ -171,12 +213,13 @@ test "what's accepted, fetched and found follows a plain model" {
     var models = [
       Model { name: "x1", margin: 50, base: [scenes.warm, scenes.hot, scenes.critical] },
     ]
-    for _ in 0..420 {
+    for _ in 0..600 {
       site = sites[rng.below(2)]
-      _ = seen.add(match rng.below(7) {
+      _ = seen.add(match rng.below(10) {
         0 | 1 => "publish {publish_one(edit rng, edit models[0], fleet)}"
         2 | 3 => "override {override_one(edit rng, edit models[0], fleet, site)}"
         4 => "withdraw {withdraw_one(edit models[0], fleet, site)}"
+        5 | 6 | 7 => "drop {drop_one(edit rng, edit models[0], fleet, site)}"
         else => "derate {derate_one(edit rng, edit models, fleet, site)}"
       })
 
@@ -185,7 +228,7 @@ test "what's accepted, fetched and found follows a plain model" {
 
     for outcome in [
       "publish 200", "publish 409", "publish 422", "override 200", "override 422", "withdraw 204",
-      "derate 200", "derate 204",
+      "derate 200", "derate 204", "drop 200", "drop 404", "drop 422",
     ] {
       expect seen.has(outcome)
     }
@@ -365,13 +408,14 @@ test "each person's results, counts and pages follow the model, as they gain and
 
     people = [fleet.ann, fleet.bo, fleet.mo, fleet.admin]
     var managed: List<Set<Text>> = [Set.of(sites[..1]), Set.of(sites[1..]), Set(), Set.of(sites)]
-    for _ in 0..156 {
+    for _ in 0..180 {
       (site, which, who) = (sites[rng.below(2)], rng.below(2), rng.below(3))
-      match rng.below(13) {
+      match rng.below(15) {
         0 | 1 | 2 => _ = publish_one(edit rng, edit models[which], fleet)
         3 => _ = withdraw_one(edit models[which], fleet, site)
         4 => toggle_operator(fleet, people[who], edit managed[who], site)
         5 | 6 | 7 => _ = derate_one(edit rng, edit models, fleet, site)
+        8 | 9 => _ = drop_one(edit rng, edit models[which], fleet, site)
         else => _ = override_one(edit rng, edit models[which], fleet, site)
       }
 
