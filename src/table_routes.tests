@@ -116,6 +116,34 @@ test "two operators who drop different steps at once both succeed" {
   })
 }
 
+test "a drop never brings back values that another operator has just replaced" {
+  with_overrides((Fleet { admin, ann, .. }) => {
+    replacement = `{"hot":{"ceiling":1400},"warm":{"ceiling":2700}}`
+    statuses = simulate(only: [], () => tasks.map_index(2, sender => match sender {
+      0 => scenes.drop_step(ann, "oslo", "x1", "hot").status()
+      else => override(admin, "oslo", "x1", replacement).status()
+    }))
+
+    expect statuses == [200, 200]
+    filed = filed_at(ann, "oslo")
+    expect filed == replacement or filed == `{"warm":{"ceiling":2700}}`
+  })
+}
+
+// Each fits the tables as they were, but together they'd make the ceiling rise.
+test "of a drop and a base table that clash and arrive at once, just one is saved" {
+  with_overrides((Fleet { mo, ann, .. }) => {
+    statuses = simulate(only: [], () => tasks.map_index(2, sender => match sender {
+      0 => scenes.publish(mo, "x1", [warm, Step { ..hot, ceiling: 2900 }, crit]).status()
+      else => scenes.drop_step(ann, "oslo", "x1", "hot").status()
+    }))
+
+    expect statuses == [200, 422] or statuses == [409, 200]
+    ceilings = scenes.steps_in(ann.get("/sites/oslo/tables/x1")).map(step => step.ceiling)
+    expect ceilings == if statuses[0] == 200 { [2800, 1500, 1000] } else { [2800, 2000, 1000] }
+  })
+}
+
 test "a step with no values can be dropped, which leaves the agent's ETag good" {
   with_overrides((Fleet { ann, .. }) => {
     _ = override(ann, "oslo", "x1", `{"warm":{"ceiling":2800},"crit":{}}`)

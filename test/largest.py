@@ -131,3 +131,15 @@ with server() as admin, ThreadPoolExecutor(4) as pool:
     assert [each["steps"] for each in search("/tables", filter="derated")["items"]] == [derated] * 100
     assert len(search("/steps", filter="derated and trip = 98900")["items"]) == 100
     timed("lift one", admin.ok, "DELETE", f"{deratings}/{filed[0]['name']}")
+
+    # The hottest step is the only one whose base trip doesn't meet the next step's override.
+    path = f"/sites/{sites[-1]}/overrides/{model}"
+    status, refusal = timed("refuse a drop", admin.call, "DELETE", f"{path}/steps/{steps[0]['name']}")
+    assert (status, refusal["step"]) == (422, steps[1]["name"]), refusal
+    for kept in reversed(range(100)):
+        assert admin.ok("DELETE", f"{path}/steps/{steps[kept]['name']}")["steps"] == merged[:kept] + steps[kept:]
+    assert admin.call("GET", path)[0] == 404
+
+    path = f"/sites/{sites[0]}/overrides/{models[0]}/steps/{steps[-1]['name']}"
+    hottest = {**steps[-1], "trip": 99_000, "release": -3731, "ceiling": 989_901}
+    assert timed("drop a derated step", admin.ok, "DELETE", path)["steps"] == derated[:-1] + [hottest]

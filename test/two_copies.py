@@ -1,6 +1,6 @@
 #!/usr/bin/env python3
 """Races overrides against base tables through two copies of the server, while agents fetch.
-Then races deratings against new models."""
+Then races deratings against new models, and drops of different steps against one another."""
 from concurrent.futures import ThreadPoolExecutor
 
 from harness import server
@@ -58,3 +58,19 @@ with server(0) as first, server(1) as second, ThreadPoolExecutor(20) as pool:
         first.ok("PUT", f"/models/{model}/table", base(3000))
         found = second.ok("GET", f"/tables?filter=derated%20and%20model%3D'{model}'")["items"]
         assert [each["site"] for each in found] == derated, found
+
+    # Every step but one is dropped at once, or every step. No drop may bring another's step back.
+    steps = [{"name": f"s{n}", "trip": 700 + n, "release": 600, "ceiling": 2000} for n in range(16)]
+    changes = {step["name"]: {"release": 500 + n} for n, step in enumerate(steps)}
+    path = f"/sites/{SITES[0]}/overrides/x2"
+    first.ok("PUT", "/models/x2")
+    first.ok("PUT", "/models/x2/table", {"margin": 50, "steps": steps})
+    for turn in range(10):
+        first.ok("PUT", path, {"steps": changes})
+        kept = {name: change for name, change in changes.items() if turn % 2 and name == f"s{turn}"}
+        calls = [("DELETE", f"{path}/steps/{name}") for name in changes if name not in kept]
+        for sent in [pool.submit(copies[n % 2].ok, *call) for n, call in enumerate(calls)]:
+            sent.result()
+
+        status, left = second.call("GET", path)
+        assert (left == {"steps": kept}) if kept else status == 404, (status, left)
