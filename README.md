@@ -162,6 +162,9 @@ were read, or ends at the rows that are handed over to be saved.
 **Proved of changes** (src/registry.stet and src/stored.stet):
 - The override that's saved is exactly the one that was sent and merged, with nothing left of the last one.
   It's accepted if it fits the base table, and only then.
+- Dropping a step takes out that step and leaves the override's others exactly as they were. The override
+  is withdrawn just when no step is left, and the reply is the merge of what's saved, after the deratings.
+  A drop is accepted if the override names the step and the rest fits the base table, and only then.
 - No change to an override alters the base table, or leaves that site's rows breaking a rule. Apart from the
   library's writes, such as of accounts and keys, the compiler refuses any that src/main.stet doesn't list.
 - The base table that's saved is exactly the one that was sent and checked. It's published only once the
@@ -191,6 +194,8 @@ program has broken the stored rows, the caller gets 500 and not a bad or a hidde
   are compared with a plain model, and two changes are tried with simulated crashes and lost replies.
 - That an override and a base table which clash can't both be saved at once, in simulation and through two
   real copies of the server.
+- That drops of different steps at once don't undo each other, in the same two ways. A drop is also raced
+  against a new override and a new base table, in simulation.
 - Size. With 100 steps overridden at each of 1,000 sites, a fetch took 10 ms, publishing 0.4 s, a search of
   every step 0.3 to 2 s, and one that mentions `steps` six times 2 s, or 14 s with 480 `like` conditions.
   Checking a page of steps adds about 5 ms, or 0.1 s for the largest page.

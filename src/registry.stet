@@ -182,7 +182,40 @@ pub fn withdraw_override(edit tx: Tx, operator: Operator, model: Name) {
 // Takes one step out of the site's override, and returns the merged table. Fails with 404 if the
 // override doesn't name the step, and with 422 if the rest of it doesn't fit the base table alone.
 pub fn drop_step(edit tx: Tx, operator: Operator, model: Name, step: Name) -> Table {
+  claim if succeeds {
+    any change_site<Table>(model: changed) returned merged { changed == model and merged == result }
+  }
+
   change_site(edit tx, operator, model, rows => {
+    // That step goes, and every other stays as it was. The override goes with its last step.
+    claim if succeeds {
+      (old rows).override.steps.has(step) and not rows.override.steps.has(step)
+    }
+
+    claim every other: Text {
+      other == step or rows.override.steps.get(other) == (old rows).override.steps.get(other)
+    }
+
+    claim if succeeds {
+      (rows.override.filed is none) == rows.override.steps.is_empty()
+    }
+
+    // The reply is the merge of what's saved.
+    claim if succeeds {
+      (old rows).base.to_table() is some(base) and any throttle.merge(_, rest) returned _ {
+        rows.override.have_steps_of(rest)
+          and result.margin == base.margin
+          and result.steps == throttle.overlaid(base, rest)
+      }
+    }
+
+    // It's refused only if it has to be.
+    claim succeeds
+      == ((old rows).override.steps.has(step)
+        and (old rows).base.to_table() is some(base)
+        and (old rows).override.to_override() is some(filed)
+        and throttle.fits(base, without(filed, step)))
+
     if not rows.override.steps.has(step) { fail error.not_found() }
     base = rows.base.to_table() else fail damaged(model)
     var rest = rows.override.to_override() else fail damaged(model)
@@ -191,6 +224,12 @@ pub fn drop_step(edit tx: Tx, operator: Operator, model: Name, step: Name) -> Ta
     rows.override = if rest.is_empty() { OverrideRows {} } else { OverrideRows.of(rest) }
     merged
   })
+}
+
+spec fn without(override: Override, step: Name) -> Override {
+  var rest = override
+  rest.swap_remove(step)
+  rest
 }
 
 fn change_site<T: Owned>(

@@ -117,6 +117,9 @@ pub fn OverrideRows.of(changes: Override) -> OverrideRows {
 
 // Returns none if a row's name isn't one that a step can have.
 pub fn OverrideRows.to_override(self) -> Override? {
+  claim (result is not none) == every name, _ in @steps { Name.of(name) is not none }
+  claim if result is some(override) { @have_steps_of(override) }
+
   var override: Override = Map()
   for name, change in @steps { override[try Name.of(name)] = change }
   override
@@ -126,8 +129,11 @@ pub fn OverrideRows.is_valid(self) -> Bool { (@filed is none) == @steps.is_empty
 
 // Whether the rows have each of the override's changes and no others.
 pub spec fn OverrideRows.holds(self, override: Override) -> Bool {
-  @filed is not none
-    and (every name, change in override { @steps.get(name) == some(change) })
+  @filed is not none and @have_steps_of(override)
+}
+
+pub spec fn OverrideRows.have_steps_of(self, override: Override) -> Bool {
+  (every name, change in override { @steps.get(name) == some(change) })
     and every stored_name, _ in @steps {
       any name, _ in override { name == stored_name }
     }

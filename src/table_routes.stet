@@ -111,6 +111,14 @@ fn withdraw_override(operator: Operator, edit tx: Tx, model: Name) {
 }
 
 fn drop_step(operator: Operator, edit tx: Tx, model: Name, step: Name) -> TableView {
+  claim if succeeds {
+    any registry.drop_step(_, _, dropped_from, dropped) returned merged {
+      dropped_from == model
+        and dropped == step
+        and registry.is_derated_as_read(result.margin, result.steps, model, merged)
+    }
+  }
+
   merged = registry.drop_step(edit tx, operator, model, step)
   derated_view(edit tx, operator, model, merged)
 }
