@@ -139,8 +139,8 @@ with 100 deratings at a site as with one.
 
 ## What's proved, and what isn't
 
-A proof can't see what a SQL statement returns or changes. So each one below starts from the rows that
-were read, or ends at the rows that are handed over to be saved.
+The proofs cover what's worked out between reading the database and saving to it. That the right rows are
+read, all of them reach the proved code, and its answer is then saved, is only tested.
 
 **Proved of tables,** for every input (src/throttle.stet):
 - Every table that's built, merged or sent has a step. Its trips strictly increase, the ceiling never
@@ -150,36 +150,40 @@ were read, or ends at the rows that are handed over to be saved.
 - Building or merging refuses only a table that would break those rules, or that repeats a step's name or
   overrides a step that isn't there. A refused merge names a step that's in the override and really has
   that problem. Putting that in the 422 is only tested.
-- Neither can crash.
+- Neither building nor merging can crash.
 
 **Proved of deratings,** for every table and any number of them (src/derating.stet):
-- They never raise a trip, a release or a ceiling, and the derated table keeps the rules above. At a
-  temperature that would have tripped a step, it's still tripped, and allows no higher a clock.
+- They never raise a trip, a release or a ceiling, and the derated table keeps the rules above. So a
+  temperature that would have tripped a step still trips it, and gets no higher a clock.
 - Each value is the lowest that any one of them gives, so they don't add up. The margin and the steps' names
   and order stay. With none, the table is unchanged.
 - Working that out can't fail or crash. Finding the deratings that cover a model is only tested.
 
-**Proved of changes** (src/registry.stet and src/stored.stet):
+**Proved of changes** (src/registry.stet and src/stored.stet), once the request has been read and its caller
+let in:
 - The override that's saved is exactly the one that was sent and merged, with nothing left of the last one.
   It's accepted if it fits the base table, and only then.
 - Dropping a step takes out that step and leaves the override's others exactly as they were. The override
   is withdrawn just when no step is left, and the reply is the merge of what's saved, after the deratings.
   A drop is accepted if the override names the step and the rest fits the base table, and only then.
-- No change to an override alters the base table, or leaves that site's rows breaking a rule. Apart from the
-  library's writes, such as of accounts and keys, the compiler refuses any that src/main.stet doesn't list.
-- The base table that's saved is exactly the one that was sent and checked. It's published only once the
-  override of each site in the database's list has been read and found to fit, and gets `breaks_override`
-  only if one doesn't. That the list and the rows are complete is only tested.
+- No change to an override alters the base table, or leaves the site with an override that breaks a rule.
+- Only the functions that src/main.stet lists write to the database, apart from the library's own, such as
+  for accounts and keys.
+- The base table that's saved is exactly the one that was sent and checked. It's accepted only if each
+  override that the database lists for the model fits it, and gets `breaks_override` only if one doesn't.
+  It's written before that check, and undoing the write after a refusal is only tested.
 - That 409 reads the same whichever unmanaged sites are in the way, and whatever is wrong at each. Whether
   it comes at all isn't hidden, and **gives away those overrides' values** (see NOTES.md).
 
 **Checked on every fetch and search,** by checks that are proved to be made. If one fails, as when another
-program has broken the stored rows, the caller gets 500 and not a bad or a hidden table.
-- A fetched table is merged and derated from the stored rows by the proved code, and so is each table that a
-  search shows. Each step that a search shows has the values that this gives it, and says truly whether any
-  of the deratings that were read covers it.
-- Each table or step on a page is a base table's, or is from a site that a second query has found among the
-  caller's.
+program has left rows that break a rule, the caller gets 500.
+- Each table that's fetched, or that a search shows, is merged and derated by the proved code, and so keeps
+  the rules. A fetch **can't notice a missing row**: if a step, an override or a derating is lost, the agent
+  can be sent a table without it.
+- Each step that a search shows has the values that the proved code gives it, and says truly whether it's
+  overridden or derated.
+- A search shows only base tables and the tables of your own sites, which a second query confirms. A fetch
+  has no such second check, so that it gets its own site's rows is only tested.
 
 **Only tested:**
 - Which tables and steps a search matches, their order, the `total` and where the pages end. SQL works
