@@ -1,11 +1,5 @@
 # Notes
 
-## Open questions
-
-- Should a step be dropped if the rest of the override doesn't fit without it? Say that a site holds `warm`
-  to 1,800 and `hot` to 1,500, and the base table gives `hot` 2,000. Dropping `hot` would let a hotter machine
-  run faster. The ticket lists no such refusal, but rules 1 and 4 outrank it, so the drop gets 422.
-
 ## Rules that must always hold
 
 1. A hotter machine is never allowed a higher clock: in every table, trips strictly increase from step to
@@ -27,6 +21,7 @@
     gets a derating refused.
 12. Dropping a step changes no other step of my override, no base table and no other site.
 13. Two operators who drop different steps at the same moment never undo each other's change.
+14. A step isn't dropped if the rest of my override wouldn't fit without it. That drop gets 422.
 
 ## Other rules
 
