@@ -203,6 +203,19 @@ test "a search that makes no sense gets 400" {
   })
 }
 
+fn save(person: TestClient, filter: Str) -> Reply {
+  person.put("/searches/new", json.object().put("subject", "tables").put("filter", filter).finish())
+}
+
+test "a search that compares two steps of a table gets 400, whether it's run or saved" {
+  with_overrides((Fleet { ann, .. }) => {
+    filter = "steps.any(^steps.any(ceiling = ^ceiling and name != ^name))"
+    for refused in [scenes.search(ann, "/tables", filter), save(ann, filter)] {
+      expect refused.status() == 400 and refused.body.contains("steps inside steps")
+    }
+  })
+}
+
 test "searches that are sent at once take turns, and each gets its own caller's answer" {
   with_overrides((Fleet { ann, bo, .. }) => {
     (people, sites) = ([ann, bo], ["oslo", "lima"])
