@@ -216,6 +216,35 @@ test "a search that compares two steps of a table gets 400, whether it's run or 
   })
 }
 
+// Each way to put a condition inside a larger one.
+fn around(condition: Str) -> List<Text> {
+  ["@", "not @", "derated or @", "@ and margin > 0", "not (derated and (margin = 0 or not @))"].map(
+    form => form.replace("@", condition)
+  )
+}
+
+test "steps may be mentioned side by side, but never inside steps" {
+  with_overrides((Fleet { ann, .. }) => {
+    var cases: List<(Text, Int)> = [("steps.trip < steps.release", 400)]
+    for (second, status) in [
+      ("^steps.any()", 400),
+      ("^steps.trip > trip", 400),
+      ("trip = ^steps.release", 400),
+      ("^steps.name in ('hot')", 400),
+      ("trip > ^margin", 200),
+    ] {
+      for inner in around(second) { cases.push(("steps.any({inner})", status)) }
+    }
+
+    for (mention, status) in cases {
+      for filter in around(mention) + around("(steps.overridden or {mention})") {
+        expect scenes.search(ann, "/tables", filter).status() == status
+        expect save(ann, filter).status() == if status == 200 { 204 } else { 400 }
+      }
+    }
+  })
+}
+
 test "searches that are sent at once take turns, and each gets its own caller's answer" {
   with_overrides((Fleet { ann, bo, .. }) => {
     (people, sites) = ([ann, bo], ["oslo", "lima"])
