@@ -73,9 +73,9 @@
   withdrawn.
 - A site that you don't manage gets 404, as if it didn't exist.
 - Models, sites and base tables can't be removed, and the admin can't remove themselves.
-- A search may mention `steps` six times, between its filter and its order. Each copy of the server runs
-  four searches at once, at most three of them for one person. One that has waited 20 s for its turn
-  gets 429.
+- Each copy of the server runs four searches at once, at most three of them for one person. One that has
+  waited 20 s for its turn gets 429.
+- A saved search that's over the limits in README.md stays in its owner's list, and gets 400 when it's run.
 - A misspelled query parameter is ignored, so `?fliter=…` finds everything that you may see.
 - A user may save 1,000 searches, and a site may have 1,000 keys.
 - The `Idempotency-Key` header is ignored. Asking again for a key makes another.

@@ -121,6 +121,10 @@ the same way.
 A filter may also use `not`, `!=`, `in (…)`, `contains`, `starts_with` and `like`. An order through `steps`
 goes by a table's lowest value, or with a minus sign by its highest.
 
+A search may mention `steps` six times, between its filter and its order, but never inside `steps`. So it
+can't compare two steps of a table, as `steps.any(^steps.any(…))` or `steps.trip < steps.release` would. A
+search that's over these limits gets 400, whether it's run or saved.
+
 These are the times with 1,000 derated sites and 40 models of eight steps, which make 40,040 tables and
 320,320 steps. They're for a page of 100 with its total, on four cores that also ran Postgres 15.
 `SITES=1000 stet test --scripts` has test/derated_fleet.py run such searches.

@@ -1,7 +1,7 @@
 // Searches over every base table, and each table that one of the caller's sites overrides or
 // derates.
 import error
-import filters { Sort }
+import filters { Filter, Sort }
 import format { Flat }
 import json { Json }
 import sql { Row }
@@ -13,6 +13,7 @@ import server/row
 import server/slots
 import server/verbs { Verbs }
 import ./access { Person }
+import ./mentions
 import ./names { Name }
 import ./registry
 import ./shown { FoundStep }
@@ -35,7 +36,8 @@ fn search_steps(person: Person, search: Search, paging: Paging) -> Response {
 // Hidden overrides and deratings are left out of these rows, so no filter, order or count can reach
 // one. A table's id is made of names, since a serial number would tell how many others there are.
 
-data TableRow is Row { id: Text, model: Name, site: Name?, margin: Int, derated: Bool }
+pub data TableRow { id: Text, model: Name, site: Name?, margin: Int, derated: Bool }
+pub TableRow is Row
 
 fn table_rows(person: Person) -> sql.Rows<TableRow> {
   """
@@ -107,12 +109,11 @@ fn describe(person: Person, subject: Subject) -> db_query.Table {
 
 pub data Search is http.Query { filter: Text = "", sort: Text = "" }
 
-// Each mention of `steps` in a search for tables may read every step. One `steps.any(…)` can hold
-// many conditions.
-const limits = db_query.Limits { max_relations: 6 }
+// The count has no order, which might have every step read for nothing.
+data Queries { page: Query, count: Query }
 
 // Fails with a 400 that says what's wrong with the filter or the order.
-fn build(person: Person, subject: Subject, search: Search) -> Query {
+fn build(person: Person, subject: Subject, search: Search) -> Queries {
   from constants
 
   filter = if search.filter.is_blank() {
@@ -127,12 +128,40 @@ fn build(person: Person, subject: Subject, search: Search) -> Query {
     filters.parse_sort(search.sort)
   }
 
-  db_query.build(
+  Queries {
+    page: query_for(person, subject, filter, order),
+    count: query_for(person, subject, filter, []),
+  }
+}
+
+const max_terms = 500
+
+fn query_for(person: Person, subject: Subject, filter: Filter, order: [Sort]) -> Query {
+  from constants
+
+  // This checks the search's names and its size, but it's run only if it doesn't mention `steps`.
+  // The library may count one mention as several relations, so `split` limits those.
+  as_written = db_query.build(
     subject.name,
     filter,
     order,
     name => describe(person, error.found(Subject.from_name(name))),
-    limits,
+    db_query.Limits { max_terms, max_relations: max_terms },
+  )
+
+  split = mentions.split(filter, order)
+  if split.of_steps.is_empty() { return as_written }
+  passing = split.of_steps.map(of_step => {
+    db_query.build("steps", of_step, [], _ => describe(person, :steps)).rows<FoundStep>()
+  })
+
+  // Each mention is now a term.
+  db_query.build(
+    subject.name,
+    split.filter,
+    split.order,
+    _ => mentions.describe(table_rows(person), passing),
+    db_query.Limits { max_terms: max_terms + mentions.max_mentions },
   )
 }
 
@@ -160,13 +189,13 @@ pub fn run(person: Person, subject: Subject, search: Search, paging: Paging) -> 
       or any find_steps(_, _, _, _) returned steps { body == json.encode(steps) }
   }
 
-  query = build(person, subject, search)
+  queries = build(person, subject, search)
   found = slots.run_when_free("searches", () => 4, 20s, max_per_tenant: 3, () => {
     db.snapshot(tx => {
       turn_off_jit(edit tx)
       match subject {
-        :tables => json.encode(find_tables(edit tx, person, query, paging.page()))
-        :steps => json.encode(find_steps(edit tx, person, query, paging.page()))
+        :tables => json.encode(find_tables(edit tx, person, queries, paging.page()))
+        :steps => json.encode(find_steps(edit tx, person, queries, paging.page()))
       }
     })
   })
@@ -187,7 +216,7 @@ pub type Paging = owned.Wanted<100>
 fn find_steps(
   edit tx: Tx,
   person: Person,
-  query: Query,
+  queries: Queries,
   wanted: PageRequest,
 ) -> Results<FoundStep> {
   claim if succeeds {
@@ -200,10 +229,10 @@ fn find_steps(
     any Query.page_in<FoundStep>(_, _, _, _) returned page { result.items == page.items }
   }
 
-  page = query.page_in<FoundStep>(edit tx, wanted)
+  page = queries.page.page_in<FoundStep>(edit tx, wanted)
   sources = registry.sources_of(edit tx, person, page.items.map(found => (found.model, found.site)))
   if not sources.confirm(page.items) { fail unshowable() }
-  Results { items: page.items, next: page.next, total: count(edit tx, query) }
+  Results { items: page.items, next: page.next, total: count(edit tx, queries.count) }
 }
 
 data FoundTable { view: Flat<TableView>, derated: Bool }
@@ -212,7 +241,7 @@ FoundTable is Json { writes_null = true }
 fn find_tables(
   edit tx: Tx,
   person: Person,
-  query: Query,
+  queries: Queries,
   wanted: PageRequest,
 ) -> Results<FoundTable> {
   claim if succeeds {
@@ -235,7 +264,7 @@ fn find_tables(
     }
   }
 
-  page = query.page_in<TableRow>(edit tx, wanted)
+  page = queries.page.page_in<TableRow>(edit tx, wanted)
   sources = registry.sources_of(edit tx, person, page.items.map(found => (found.model, found.site)))
   var items = List<FoundTable>()
   for TableRow { model, site, derated, .. } in page.items {
@@ -244,7 +273,7 @@ fn find_tables(
     items.push(FoundTable { view: Flat(table_routes.view(model, site, found)), derated })
   }
 
-  Results { items, next: page.next, total: count(edit tx, query) }
+  Results { items, next: page.next, total: count(edit tx, queries.count) }
 }
 
 // Only a bug in the SQL or another program's writes can cause this.

@@ -245,6 +245,23 @@ test "steps may be mentioned side by side, but never inside steps" {
   })
 }
 
+test "steps may be mentioned six times, whatever each mention holds" {
+  with_overrides((Fleet { ann, .. }) => {
+    mention = "steps.any(trip < ^margin or site = ^site or ceiling = 2400)"
+    for in_filter in 0..=7 {
+      filter = List.filled(in_filter, mention).join(" and ")
+      for in_order in max(6 - in_filter, 0)..=7 - in_filter {
+        found = scenes.search(ann, "/tables", filter, List.filled(in_order, "steps.trip").join(","))
+        if in_filter + in_order > 6 {
+          expect found.status() == 400
+        } else {
+          expect tables_in(found) == "{if in_filter == 0 { "x1:base " } else { "" }}x1:oslo x2:base"
+        }
+      }
+    }
+  })
+}
+
 test "searches that are sent at once take turns, and each gets its own caller's answer" {
   with_overrides((Fleet { ann, bo, .. }) => {
     (people, sites) = ([ann, bo], ["oslo", "lima"])
