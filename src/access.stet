@@ -93,6 +93,13 @@ pub fn managed_sites(person: Person) -> sql.Rows<Sites> {
   sites.where("name in (select site_operator.site from {own})")
 }
 
+// Narrows rows that have a `site` to those at `managed_sites`. It isn't a join, so that a search
+// can use an index for it (see `search.restrict_plans`).
+fn at_managed_sites<T: sql.Named>(take rows: sql.Rows<T>, person: Person) -> sql.Rows<T> {
+  if person.staff is not none { return rows }
+  rows.where("site = any(array(select site.name from {managed_sites(person)}))")
+}
+
 // Returns those of the sites that the person manages.
 pub fn managed_among(edit tx: Tx, person: Person, sites: [Name]) -> Set<Name> {
   Set.of(tx.all<Name>("select name from {managed_sites(person)} where name = any({sites})"))
@@ -150,7 +157,7 @@ pub type OverrideSteps {}
 OverrideSteps is tables.Shared { name = "override_step" }
 
 pub fn visible_overrides(person: Person) -> sql.Rows<Overrides> {
-  Overrides.rows().read_only().where("site in (select site.name from {managed_sites(person)})")
+  at_managed_sites(Overrides.rows().read_only(), person)
 }
 
 pub data ChangedStep is sql.Row { model: Name, site: Name, name: Name, change: Change }
@@ -175,7 +182,7 @@ pub data MergedStep is sql.Row {
 pub fn visible_plain_overrides(person: Person) -> sql.Rows<Overrides> {
   visible_overrides(person).where("""
     not exists (
-      select 1 from {DeratedModels.rows()}
+      select 1 from {visible_derated_models(person)}
       where derated_model.site = override.site and derated_model.model = override.model)
     """)
 }
@@ -233,7 +240,7 @@ pub type DeratedModels {}
 DeratedModels is tables.Shared { name = "derated_model" }
 
 pub fn visible_derated_models(person: Person) -> sql.Rows<DeratedModels> {
-  DeratedModels.rows().read_only().where("site in (select site.name from {managed_sites(person)})")
+  at_managed_sites(DeratedModels.rows().read_only(), person)
 }
 
 // The steps of each visible derated table, merged as above and then derated. `least` skips a null.

@@ -213,6 +213,30 @@ Results<T: Json> is Json
 
 pub type Paging = owned.Wanted<100>
 
+fn read_page<R: Row + Owned>(edit tx: Tx, queries: Queries, wanted: PageRequest) -> Results<R> {
+  claim if succeeds {
+    any Query.page_in<R>(_, _, _, _) returned page { identical(result.items, page.items) }
+  }
+
+  restrict_plans(edit tx, "off")
+  page = queries.page.page_in<R>(edit tx, wanted)
+  total = row.required(tx.one<Int>(queries.count.select_count()))
+
+  // The check of a page looks up just its own rows, which nested loops suit.
+  restrict_plans(edit tx, none)
+  Results { items: page.items, next: page.next, total }
+}
+
+// With "off", Postgres joins by hashing, which reads each side once however wrong it is about their
+// sizes, and finds an operator's sites by an index. Its other plans can take hundreds of times as
+// long. With none, it goes back to its defaults.
+fn restrict_plans(edit tx: Tx, others: Str?) {
+  _ = tx.all<Text>("""
+    select set_config(setting, {others}, true)
+    from unnest(array['enable_nestloop', 'enable_mergejoin', 'enable_seqscan']) as setting
+    """)
+}
+
 fn find_steps(
   edit tx: Tx,
   person: Person,
@@ -226,13 +250,13 @@ fn find_steps(
   }
 
   claim if succeeds {
-    any Query.page_in<FoundStep>(_, _, _, _) returned page { result.items == page.items }
+    any read_page<FoundStep>(_, _, _) returned page { result.items == page.items }
   }
 
-  page = queries.page.page_in<FoundStep>(edit tx, wanted)
+  page = read_page<FoundStep>(edit tx, queries, wanted)
   sources = registry.sources_of(edit tx, person, page.items.map(found => (found.model, found.site)))
   if not sources.confirm(page.items) { fail unshowable() }
-  Results { items: page.items, next: page.next, total: count(edit tx, queries.count) }
+  page
 }
 
 data FoundTable { view: Flat<TableView>, derated: Bool }
@@ -256,7 +280,7 @@ fn find_tables(
 
   // They're the tables that the database found, in its order.
   claim if succeeds {
-    any Query.page_in<TableRow>(_, _, _, _) returned page {
+    any read_page<TableRow>(_, _, _) returned page {
       result.items.size == page.items.size and every at, found in page.items {
         view = result.items[at].view.value
         view.model == found.model and view.site == found.site
@@ -264,7 +288,7 @@ fn find_tables(
     }
   }
 
-  page = queries.page.page_in<TableRow>(edit tx, wanted)
+  page = read_page<TableRow>(edit tx, queries, wanted)
   sources = registry.sources_of(edit tx, person, page.items.map(found => (found.model, found.site)))
   var items = List<FoundTable>()
   for TableRow { model, site, derated, .. } in page.items {
@@ -273,12 +297,10 @@ fn find_tables(
     items.push(FoundTable { view: Flat(table_routes.view(model, site, found)), derated })
   }
 
-  Results { items, next: page.next, total: count(edit tx, queries.count) }
+  Results { items, next: page.next, total: page.total }
 }
 
 // Only a bug in the SQL or another program's writes can cause this.
 fn unshowable() -> error.Error {
   error.other("a search found something that's hidden, or that no merged table has")
 }
-
-fn count(edit tx: Tx, query: Query) -> Int { row.required(tx.one<Int>(query.select_count())) }
