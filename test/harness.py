@@ -20,19 +20,28 @@ class Client:
     def __init__(self, port, token=None):
         self.port, self.token = port, token
 
-    def call(self, method, path, body=None):
-        """Returns the status and the reply's JSON."""
+    def send(self, method, path, body=None, tag=None):
+        """Returns the reply, to be read and closed. `tag` is sent in If-Match."""
         headers = {"content-type": "application/json"}
+        if tag:
+            headers["if-match"] = tag
         if self.token:
             headers["authorization"] = f"Bearer {self.token}"
         sent = None if body is None else json.dumps(body).encode()
         request = urllib.request.Request(f"http://127.0.0.1:{self.port}{path}", sent, headers, method=method)
         try:
-            reply = urllib.request.urlopen(request, timeout=60)
+            return urllib.request.urlopen(request, timeout=60)
         except urllib.error.HTTPError as refusal:
-            reply = refusal
-        with reply:
+            return refusal
+
+    def call(self, method, path, body=None, tag=None):
+        """Returns the status and the reply's JSON."""
+        with self.send(method, path, body, tag) as reply:
             return reply.status, json.loads(reply.read() or "null")
+
+    def tag_of(self, path):
+        with self.send("GET", path) as reply:
+            return reply.headers["etag"]
 
     def ok(self, method, path, body=None):
         status, reply = self.call(method, path, body)

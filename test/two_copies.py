@@ -1,6 +1,7 @@
 #!/usr/bin/env python3
 """Races overrides against base tables through two copies of the server, while agents fetch.
-Then races deratings against new models, and drops of different steps against one another."""
+Then races deratings against new models, drops of different steps against one another, and changes
+that have the same tag."""
 from concurrent.futures import ThreadPoolExecutor
 
 from harness import server
@@ -74,3 +75,18 @@ with server(0) as first, server(1) as second, ThreadPoolExecutor(20) as pool:
 
         status, left = second.call("GET", path)
         assert (left == {"steps": kept}) if kept else status == 404, (status, left)
+
+    # Everyone has read the same thing, so just one may replace it. No value is sent twice.
+    for path, body_with in [
+        (path, lambda n: {"steps": {"s15": {"ceiling": n}}}),
+        (f"/sites/{SITES[0]}/deratings/cap", lambda n: {"at_most": n}),
+        ("/models/new0/table", lambda n: base(2000 + n)),
+    ]:
+        first.ok("PUT", path, body_with(1))
+        for turn in range(1, 21):
+            tag = copies[turn % 2].tag_of(path)
+            bodies = [body_with(8 * turn + n) for n in range(8)]
+            sent = [pool.submit(copies[n % 2].call, "PUT", path, body, tag) for n, body in enumerate(bodies)]
+            statuses = [each.result()[0] for each in sent]
+            assert sorted(statuses) == [200] + [412] * 7, (path, statuses)
+            assert bodies[statuses.index(200)].items() <= second.ok("GET", path).items()
