@@ -22,6 +22,9 @@
 12. Dropping a step changes no other step of my override, no base table and no other site.
 13. Two operators who drop different steps at the same moment never undo each other's change.
 14. A step isn't dropped if the rest of my override wouldn't fit without it. That drop gets 422.
+15. A change that I send with a tag never overwrites one that I haven't seen, even if they arrive at once at
+    different copies.
+16. No tag or 412 tells me anything about a site that I don't manage.
 
 ## Other rules
 
@@ -55,7 +58,11 @@
 - An override can't change the margin, and lowering a trip doesn't lower its release.
 - Releases needn't increase from step to step.
 - A site has one override for each model, which has to name a step. A PUT replaces all of it, as it does a
-  base table, and the last one wins, even with `If-Match`.
+  base table.
+- A tag goes by contents alone. If something is changed and then changed back, its first tag is good again.
+- A change's 400 comes before its 412, and its 412 before a 409 or a 422. With `If-Match`, a PUT of an
+  override gets 412 and not 404 if the model has no base table.
+- A weak tag matches nothing, and nor does an empty `If-Match` or one of over 2 KB.
 - An override may name a step and give it no value. That step counts as overridden, and a base table can't
   leave it out until the site has dropped it.
 - Dropping a step is judged as filing the rest of the override would be, so without any deratings. Two

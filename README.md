@@ -87,6 +87,14 @@ filed. Dropping the last one withdraws the override. A step that the override do
 other steps wouldn't fit without it, the drop gets the same 422 as filing them would, and changes nothing.
 Its `step` is then one that's still overridden, and its `neighbor` is the one that you tried to drop.
 
+### Not overwriting someone else's change
+
+Reading a base table, an override or a derating gives an `ETag`, which changes just when that thing's contents
+do. Send it in `If-Match` with a PUT or DELETE of that thing, or a drop of the override's step. The change is
+then made only if the header lists the current tag, or is `*` and the thing exists. Otherwise it gets 412
+`precondition_failed` and saves nothing, so read it again. Deleting or dropping something that isn't there
+still gets 404. Without the header, the last change wins.
+
 ## Deratings
 
 A site's table is the base table, then its override, then the deratings that cover the model. So a derating

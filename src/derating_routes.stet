@@ -4,7 +4,7 @@ import error
 import json { Json }
 import sql { Row }
 import server/db { Page, Tx }
-import server/http
+import server/http { Request, Response }
 import server/owned
 import server/row
 import server/verbs { Verbs }
@@ -12,6 +12,7 @@ import ./access { Operator }
 import ./derating { Earlier, Percent }
 import ./names { Name }
 import ./refusals
+import ./tags
 import ./throttle { Megahertz }
 
 pub fn add_routes(edit router: http.Router<Text>) {
@@ -50,15 +51,26 @@ fn list(operator: Operator, edit tx: Tx, paging: owned.Wanted<100>) -> Page<Dera
   tx.page<DeratingView>(operator.deratings(), "name", paging.page())
 }
 
-fn show(operator: Operator, edit tx: Tx, name: Name) -> DeratingView {
-  error.found(tx.one<DeratingView>("select * from {operator.deratings()} where name = {name}"))
+fn show(operator: Operator, edit tx: Tx, name: Name) -> Response {
+  tags.show(error.found(current(edit tx, operator, name)))
 }
 
-fn save(operator: Operator, edit tx: Tx, name: Name, new: NewDerating) -> DeratingView {
+fn current(edit tx: Tx, operator: Operator, name: Name) -> DeratingView? {
+  tx.one<DeratingView>("select * from {operator.deratings()} where name = {name}")
+}
+
+fn save(
+  operator: Operator,
+  edit tx: Tx,
+  request: Request,
+  name: Name,
+  new: NewDerating,
+) -> DeratingView {
   if new.earlier is none and new.percent is none and new.at_most is none {
     fail error.bad_request("A derating needs earlier, percent or at_most.")
   }
 
+  tags.require_match(request, () => current(edit tx, operator, name))
   models: List<Name> = new.models else []
   require_registered(edit tx, models)
   at_site = operator.deratings()
@@ -89,6 +101,7 @@ fn require_registered(edit tx: Tx, models: [Name]) {
   }
 }
 
-fn lift(operator: Operator, edit tx: Tx, name: Name) {
+fn lift(operator: Operator, edit tx: Tx, request: Request, name: Name) {
+  tags.require_match(request, () => error.found(current(edit tx, operator, name)))
   tx.must_change("delete from {operator.deratings()} where name = {name}")
 }

@@ -2,13 +2,14 @@
 import error
 import json { Json }
 import server/db { Tx }
-import server/http
+import server/http { Request, Response }
 import server/verbs { Verbs }
 import ./access { Operator, Owner, Person }
 import ./derating { DeratedStep, DeratedTable }
 import ./names { Name }
 import ./refusals
 import ./registry
+import ./tags
 import ./throttle { Margin, Override, Step, Table }
 
 pub fn add_routes(edit router: http.Router<Text>) {
@@ -49,17 +50,23 @@ fn base_view(model: Name, base: Table) -> TableView { view(model, none, derating
 type Steps = List<Step> where 1 <= it.size <= 100, "must have 1 to 100 steps"
 data NewTable is Json { margin: Margin, steps: Steps }
 
-fn show_base(_: Person, edit tx: Tx, model: Name) -> TableView {
-  base_view(model, registry.base_table(edit tx, model))
+fn show_base(_: Person, edit tx: Tx, model: Name) -> Response {
+  tags.show(error.found(current_base(edit tx, model)))
 }
 
-fn publish(owner: Owner, edit tx: Tx, new: NewTable) -> TableView {
+fn current_base(edit tx: Tx, model: Name) -> TableView? {
+  base = registry.base_table(edit tx, model) catch error.Error { status: 404, .. } { return none }
+  base_view(model, base)
+}
+
+fn publish(owner: Owner, edit tx: Tx, request: Request, new: NewTable) -> TableView {
   claim if succeeds {
     any registry.publish(_, _, base) returned _ {
       base.margin == new.margin and base.steps == new.steps
     }
   }
 
+  tags.require_match(request, () => current_base(edit tx, owner.model))
   base = Table(new.margin, new.steps) catch fault { fail refusals.of_fault(fault) }
   registry.publish(edit tx, owner, base)
   base_view(owner.model, base)
@@ -87,13 +94,23 @@ fn derated_view(edit tx: Tx, operator: Operator, model: Name, merged: Table) -> 
   view(model, operator.site, registry.derated(edit tx, at_site, model, merged))
 }
 
-fn show_override(operator: Operator, edit tx: Tx, model: Name) -> OverrideView {
+fn show_override(operator: Operator, edit tx: Tx, model: Name) -> Response {
+  tags.show(error.found(current_override(edit tx, operator, model)))
+}
+
+fn current_override(edit tx: Tx, operator: Operator, model: Name) -> OverrideView? {
   steps = registry.override(edit tx, operator.override_steps(), model)
-  if steps.is_empty() { fail error.not_found() }
+  if steps.is_empty() { return none }
   OverrideView { steps }
 }
 
-fn file_override(operator: Operator, edit tx: Tx, model: Name, new: NewOverride) -> TableView {
+fn file_override(
+  operator: Operator,
+  edit tx: Tx,
+  request: Request,
+  model: Name,
+  new: NewOverride,
+) -> TableView {
   claim if succeeds {
     any registry.file_override(_, _, filed_for, filed) returned merged {
       filed_for == model
@@ -102,15 +119,23 @@ fn file_override(operator: Operator, edit tx: Tx, model: Name, new: NewOverride)
     }
   }
 
+  tags.require_match(request, () => current_override(edit tx, operator, model))
   merged = registry.file_override(edit tx, operator, model, new.steps)
   derated_view(edit tx, operator, model, merged)
 }
 
-fn withdraw_override(operator: Operator, edit tx: Tx, model: Name) {
+fn withdraw_override(operator: Operator, edit tx: Tx, request: Request, model: Name) {
+  tags.require_match(request, () => error.found(current_override(edit tx, operator, model)))
   registry.withdraw_override(edit tx, operator, model)
 }
 
-fn drop_step(operator: Operator, edit tx: Tx, model: Name, step: Name) -> TableView {
+fn drop_step(
+  operator: Operator,
+  edit tx: Tx,
+  request: Request,
+  model: Name,
+  step: Name,
+) -> TableView {
   claim if succeeds {
     any registry.drop_step(_, _, dropped_from, dropped) returned merged {
       dropped_from == model
@@ -118,6 +143,12 @@ fn drop_step(operator: Operator, edit tx: Tx, model: Name, step: Name) -> TableV
         and registry.is_derated_as_read(result.margin, result.steps, model, merged)
     }
   }
+
+  tags.require_match(request, () => {
+    current = error.found(current_override(edit tx, operator, model))
+    if not current.steps.has(step) { fail error.not_found() }
+    current
+  })
 
   merged = registry.drop_step(edit tx, operator, model, step)
   derated_view(edit tx, operator, model, merged)

@@ -132,7 +132,7 @@ test "a tag follows its thing's contents alone, and a change is made just if its
         0 => (admin, true)
         1 => (matching(admin, "*"), shown.status() == 200)
         2 => (matching(admin, "W/{held.value}"), false)
-        3 => (matching(admin, ["", `"*"`, held.value.replace(`"`, "")][rng.below(3)]), false)
+        3 => (matching(admin, [",", `"*"`, held.value.replace(`"`, "")][rng.below(3)]), false)
         4 => (matching(admin, `"other", ` + held.value), held.key == shown.body)
         else => (matching(admin, held.value), held.key == shown.body)
       }

@@ -23,7 +23,7 @@ class Client:
     def send(self, method, path, body=None, tag=None):
         """Returns the reply, to be read and closed. `tag` is sent in If-Match."""
         headers = {"content-type": "application/json"}
-        if tag:
+        if tag is not None:
             headers["if-match"] = tag
         if self.token:
             headers["authorization"] = f"Bearer {self.token}"

@@ -83,6 +83,7 @@ with server(0) as first, server(1) as second, ThreadPoolExecutor(20) as pool:
         ("/models/new0/table", lambda n: base(2000 + n)),
     ]:
         first.ok("PUT", path, body_with(1))
+        assert first.call("PUT", path, body_with(2), tag="")[0] == 412
         for turn in range(1, 21):
             tag = copies[turn % 2].tag_of(path)
             bodies = [body_with(8 * turn + n) for n in range(8)]
