@@ -54,10 +54,10 @@ class Client:
 
 
 @contextlib.contextmanager
-def server(copy=0):
+def server(copy=0, **changed):
     """Runs a copy of the server, and yields its admin."""
     port = int(os.environ["PORT"]) + copy
-    settings = {**os.environ, "PORT": str(port), "ADMIN_NAME": "admin", "ADMIN_PASSWORD": PASSWORD}
+    settings = {**os.environ, "PORT": str(port), "ADMIN_NAME": "admin", "ADMIN_PASSWORD": PASSWORD, **changed}
     with open(f"server{copy}.log", "w+") as log:
         process = subprocess.Popen([os.environ["PROGRAM"]], env=settings, stderr=log)
         try:

@@ -1,5 +1,5 @@
 #!/usr/bin/env python3
-"""Checks that one person's slow searches hold up nobody else."""
+"""Checks that one person's slow searches hold up nobody else, and that /healthz outlasts two people's."""
 import contextlib
 import itertools
 import os
@@ -7,7 +7,7 @@ import subprocess
 import time
 from concurrent.futures import ThreadPoolExecutor
 
-from harness import PASSWORD, log_in, server
+from harness import PASSWORD, Client, log_in, server
 
 SEARCHES = ["/tables", "/steps", "/searches/all/results"]
 
@@ -47,3 +47,18 @@ with server() as admin:
 
         # Hers only had to wait.
         assert [each.result()["total"] for each in slow] == [1] * count
+
+    # Two people's take every turn to search, for longer than a silent database may go unnoticed.
+    admin.ok("POST", "/users", {"name": "bob", "password": PASSWORD})
+    people = [sessions[0], log_in(admin.port, "bob")]
+    with ThreadPoolExecutor(41) as pool, operators_held_up():
+        slow = [pool.submit(people[n % 2].ok, "GET", "/tables") for n in range(40)]
+        time.sleep(0.5)
+        slow.append(pool.submit(admin.ok, "GET", "/tables"))
+        for _ in range(7):
+            with Client(admin.port).send("GET", "/healthz") as reply:
+                assert reply.status == 200
+            time.sleep(1)
+        assert not any(each.done() for each in slow)
+
+    assert [each.result()["total"] for each in slow] == [1] * 41
