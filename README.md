@@ -57,7 +57,7 @@ The admin counts as an owner of every model and an operator of every site.
 | Who | Route | What it does |
 |-|-|-|
 | Anyone | `POST /login` | Takes `name` and `password`, and returns a bearer `token` |
-| | `GET /healthz` | Says whether the server is ready |
+| | `GET /healthz` | Gets 200 if this copy's database answers within 4 s, and otherwise 503. Slow searches don't hold it up |
 | A user | `POST /logout`, `POST /password` | The second takes `old_password` and `password`, and returns a new token |
 | | `GET /models`, `GET /sites` | Lists all models with their owners, or your sites with their operators |
 | | `GET /models/:model/table` | Shows a base table |

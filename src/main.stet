@@ -3,6 +3,7 @@
 import cores
 import settings
 import system
+import tasks
 import server/config
 import server/db { Db }
 import server/http
@@ -50,7 +51,12 @@ fn add_routes(edit router: http.Router<Text>) {
   agents.add_routes(edit router)
   search.add_routes(edit router)
   saved_searches.add_routes(edit router)
-  router.health("/healthz", () => true)
+  router.health("/healthz", database_answers)
+}
+
+// A statement outside a transaction has connections kept for it, so slow searches don't hold it up.
+fn database_answers() -> Bool {
+  tasks.limit_waits(4s, () => db.one<Int>("select 1") is not none) catch _ { false }
 }
 
 // HOSTS lists the names that the server answers to, and DATABASE_URL names the database.
