@@ -66,6 +66,8 @@ fn save(
   name: Name,
   new: NewDerating,
 ) -> DeratingView {
+  claim if succeeds { tags.require_match returned _ }
+
   if new.earlier is none and new.percent is none and new.at_most is none {
     fail error.bad_request("A derating needs earlier, percent or at_most.")
   }
@@ -102,6 +104,8 @@ fn require_registered(edit tx: Tx, models: [Name]) {
 }
 
 fn lift(operator: Operator, edit tx: Tx, request: Request, name: Name) {
+  claim if succeeds { tags.require_match returned _ }
+
   tags.require_match(request, () => error.found(current(edit tx, operator, name)))
   tx.must_change("delete from {operator.deratings()} where name = {name}")
 }

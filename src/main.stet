@@ -19,6 +19,7 @@ import ./registry
 import ./saved_searches
 import ./search
 import ./table_routes
+import ./tags
 import ./users
 
 // Only these functions write to the database. The first two write tables and overrides, and their
@@ -39,6 +40,11 @@ claim never uses Db.write except [
 ]
 
 claim never uses registry.save_base except [registry.publish]
+
+// A base table or an override is written only after its request's If-Match has been checked, in the
+// same transaction.
+claim before registry.save_base(_, _, _) inside db.change { tags.require_match returned _ }
+claim before registry.change_site(_, _, _, _) inside db.change { tags.require_match returned _ }
 
 fn add_routes(edit router: http.Router<Text>) {
   // Tables, overrides and deratings are sent whole, by PUT, so sending one again does no harm.
