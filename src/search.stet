@@ -227,13 +227,13 @@ fn read_page<R: Row + Owned>(edit tx: Tx, queries: Queries, wanted: PageRequest)
   Results { items: page.items, next: page.next, total }
 }
 
-// With "off", Postgres joins by hashing, which reads each side once however wrong it is about their
-// sizes, and finds an operator's sites by an index. Its other plans can take hundreds of times as
-// long. With none, it goes back to its defaults.
+// With "off", Postgres joins and groups by hashing, which reads each row once however wrong it is
+// about their number, and finds an operator's sites by an index. Its other plans can take hundreds
+// of times as long. With none, it goes back to its defaults.
 fn restrict_plans(edit tx: Tx, others: Str?) {
   _ = tx.all<Text>("""
     select set_config(setting, {others}, true)
-    from unnest(array['enable_nestloop', 'enable_mergejoin', 'enable_seqscan']) as setting
+    from unnest(array['enable_nestloop', 'enable_mergejoin', 'enable_sort', 'enable_seqscan']) setting
     """)
 }
 
