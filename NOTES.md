@@ -63,6 +63,7 @@
 - A change's 400 comes before its 412, and its 412 before a 409 or a 422. With `If-Match`, a PUT of an
   override gets 412 and not 404 if the model has no base table.
 - A weak tag matches nothing, and nor does an empty `If-Match` or one of over 2 KB.
+- A base table that can't be read (500) has no tag, so the PUT that mends it has to go without `If-Match`.
 - An override may name a step and give it no value. That step counts as overridden, and a base table can't
   leave it out until the site has dropped it.
 - Dropping a step is judged as filing the rest of the override would be, so without any deratings. Two

@@ -15,7 +15,7 @@ a development database:
 
 In production, set `DATABASE_URL`, and `HOST`, `PORT` and `HOSTS` (the names that it answers to). Tokens
 travel in the clear, so put it behind TLS. Any number of copies can share a database. A build from before
-deratings ignores them, so upgrade every copy before anyone files one.
+deratings ignores them, so upgrade every copy before anyone files one. The same goes for `If-Match`.
 
 In another shell, log in, publish a table, override it, derate it and fetch it as an agent:
 
@@ -134,17 +134,18 @@ can't compare two steps of a table, as `steps.any(^steps.any(…))` or `steps.tr
 search that's over these limits gets 400, whether it's run or saved.
 
 These are the times with 1,000 derated sites and 40 models of eight steps, which make 40,040 tables and
-320,320 steps. They're for a page of 100 with its total, on four cores that also ran Postgres 15.
-`SITES=1000 stet test --scripts` has test/derated_fleet.py run such searches.
+320,320 steps. They're for a page of 100 with its total, on four cores that also ran Postgres 15, both just
+after loading and once it had gathered its statistics. `SITES=1000 stet test --scripts` has
+test/derated_fleet.py run such searches.
 
-| Search | The admin, who sees every site | An operator of one site |
-|-|-|-|
-| Tables, by their own fields | 0.05 s | 0.01 s |
-| Tables, mentioning `steps` once or twice | 0.1 to 0.9 s | 0.02 s |
-| Tables, mentioning `steps` six times | 0.7 to 3.6 s | 0.1 s |
-| Steps of one site or one model | 0.02 s | 0.01 s |
-| All steps, filtered or sorted by their values | 0.2 to 0.3 s | 0.01 s |
-| All steps, with 490 conditions on `ceiling` | 13 to 16 s | 0.15 s |
+| Search | The admin, who sees every site | An operator of 500 | An operator of one |
+|-|-|-|-|
+| Tables, by their own fields | 0.05 to 0.1 s | 0.05 to 0.1 s | 0.01 s |
+| Tables, mentioning `steps` once or twice | 0.2 to 1.1 s | 0.1 to 0.6 s | 0.02 to 0.05 s |
+| Tables, mentioning `steps` six times | 0.5 to 4 s | 0.3 to 3 s | 0.15 s |
+| Steps of one site or one model | 0.03 s | 0.02 s | 0.01 s |
+| All steps, filtered or sorted by their values | 0.2 to 0.4 s | 0.1 to 0.4 s | 0.01 s |
+| All steps, with 490 conditions on `ceiling` | 16 to 25 s | 7 to 13 s | 0.1 s |
 
 A search reads a summary of each site's deratings, which the database keeps up to date, so it takes as long
 with 100 deratings at a site as with one.
@@ -171,8 +172,8 @@ read, all of them reach the proved code, and its answer is then saved, is only t
   and order stay. With none, the table is unchanged.
 - Working that out can't fail or crash. Finding the deratings that cover a model is only tested.
 
-**Proved of changes** (src/registry.stet and src/stored.stet), once the request has been read and its caller
-let in:
+**Proved of changes** (mostly in src/registry.stet and src/stored.stet), once the request has been read, its
+caller let in and any `If-Match` met:
 - The override that's saved is exactly the one that was sent and merged, with nothing left of the last one.
   It's accepted if it fits the base table, and only then.
 - Dropping a step takes out that step and leaves the override's others exactly as they were. The override
@@ -186,6 +187,9 @@ let in:
   It's written before that check, and undoing the write after a refusal is only tested.
 - That 409 reads the same whichever unmanaged sites are in the way, and whatever is wrong at each. Whether
   it comes at all isn't hidden, and **gives away those overrides' values** (see NOTES.md).
+
+It's also proved that no change to a base table, an override or a derating succeeds without passing the check
+of `If-Match`. That the check compares the right tags is only tested.
 
 **Checked on every fetch and search,** by checks that are proved to be made. If one fails, as when another
 program has left rows that break a rule, the caller gets 500.
@@ -202,6 +206,11 @@ program has left rows that break a rule, the caller gets 500.
   those out, with its own merging and derating. src/access.stet gives it only the overrides and deratings of
   the caller's sites, and tests compare each person's pages with a plain model, and outsiders' replies with
   and without a hidden override or derating. How long a search or a publish takes isn't hidden.
+- That searches are quick. Drawn ones are timed on 1,000 sites, with true statistics and with misleading ones,
+  and compared with a plain model.
+- ETags and 412s, in a run of random changes, and that outsiders' replies don't depend on a tag. Changes with
+  the same tag are raced in simulation and through two real copies of the server.
+- `/healthz`, with a database that refuses connections, freezes or fails over, and among slow searches.
 - Saving and lifting deratings, their limits, and that a lifted one leaves nothing behind, in tables or in
   searches. They're in the runs of random changes, and are raced against one another and against new models.
 - Who owns or manages what, who may call what, and agents' keys. The checks above trust the one rule for
@@ -213,7 +222,7 @@ program has left rows that break a rule, the caller gets 500.
 - That drops of different steps at once don't undo each other, in the same two ways. A drop is also raced
   against a new override and a new base table, in simulation.
 - Size. With 100 steps overridden at each of 1,000 sites, a fetch took 10 ms, publishing 0.4 s, a search of
-  every step 0.3 to 2 s, and one that mentions `steps` six times 2 s, or 14 s with 480 `like` conditions.
+  every step 0.3 to 2 s, and one that mentions `steps` six times 1 to 2 s, or 9 s with 480 `like` conditions.
   Checking a page of steps adds about 5 ms, or 0.1 s for the largest page.
 - That one person's slow searches hold up neither anyone else's nor an agent. Two people's can take every
   turn to search. With 1,000 sites, an owner who kept 16 publishes going delayed agents by up to 5 s.

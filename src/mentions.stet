@@ -10,7 +10,8 @@ import ./names { Name }
 import ./search { TableRow }
 import ./shown { FoundStep }
 
-// Each mention may read every step. One `steps.any(…)` can hold many conditions.
+// Each mention may read every step. One `steps.any(…)` can hold many conditions. A Summary has a
+// `has_` field for each.
 pub const max_mentions = 6
 
 // ## Taking the mentions out
@@ -28,8 +29,7 @@ pub fn split(filter: Filter, order: [Sort]) -> Split {
     fail error.bad_request("A search may mention steps {max_mentions} times.")
   }
 
-  // A Summary's lowest and highest values come from the steps that pass, so an order needs them
-  // all.
+  // A Summary's lowest and highest values are of the steps that pass, so an order needs them all.
   if in_order > 0 { of_steps.push(filters.everything()) }
   Split { of_steps, filter: of_tables, order: order.map(key => sort_key(key)) }
 }
