@@ -5,38 +5,26 @@
 1. A hotter machine is never allowed a higher clock: in every table, trips strictly increase from step to
    step, and the ceiling never rises.
 2. Every step releases at least the table's margin below its trip.
-3. My override changes only the steps that I named, and only the values that I gave.
-4. A change that would break a site's table is refused and saves nothing, whether it's an override, a
-   dropped step or a new base table, and even if they arrive at once. A refused override or drop names the
-   offending step.
-5. No search, count or page reveals or counts an override from a site that I don't manage. A refused
-   base table never names such a site or its steps, though the refusal itself tells (see below).
+3. My override changes only the steps that I named, and only the values that I gave. Dropping one of its steps
+   changes none of the others. Neither changes a base table or another site.
+4. A change that would break a site's table is refused and saves nothing, even if several arrive at once. That
+   goes for an override, a new base table, and the drop of a step that the rest of my override needs. A refused
+   override or drop gets a 422 that names the offending step.
+5. No search, count, page, tag or refusal reveals or counts an override or a derating at a site that I don't
+   manage, and no tag or 412 tells me anything else about such a site. The one exception is the 409 for my base
+   table. It never names the site or its steps, but whether it comes tells of overrides, as README.md explains.
 6. Only a model's owners change its base table, and only a site's operators change its overrides and
    deratings.
 7. An agent's key fetches its own site's tables and does nothing else, and stops when it's revoked.
 8. A derating never raises a trip, a release or a ceiling, and a derated table keeps rules 1 and 2.
-9. Once I lift a derating, my site has exactly the tables that it would have had without it.
-10. No search, count, page or refusal reveals a derating at a site that I don't manage.
-11. Base tables and overrides are accepted or refused exactly as if there were no deratings, and no table
-    gets a derating refused.
-12. Dropping a step changes no other step of my override, no base table and no other site.
-13. Two operators who drop different steps at the same moment never undo each other's change.
-14. A step isn't dropped if the rest of my override wouldn't fit without it. That drop gets 422.
-15. A change that I send with a tag never overwrites one that I haven't seen, even if they arrive at once at
+9. Base tables, overrides and drops are accepted or refused exactly as if there were no deratings, and no table
+   gets a derating refused. Once I lift one, my site has exactly the tables that it would have had without it.
+10. Two operators who drop different steps at the same moment never undo each other's change.
+11. A change that I send with a tag never overwrites one that I haven't seen, even if they arrive at once at
     different copies.
-16. No tag or 412 tells me anything about a site that I don't manage.
 
 ## Other rules
 
-- A model's owner may find out the overrides at sites that they don't manage. A new base table that doesn't
-  fit a site's override is refused, so one site can hold up an owner, and the admin can send the same table
-  to see which. The 409 doesn't name a hidden site, step or value, but whether it comes depends on them, so
-  make someone an owner only if they may know those values:
-  - By trying tables, an owner can learn which steps are overridden somewhere, and the exact trips,
-    ceilings and gaps between trip and release that are in the way.
-  - Where several sites override a step, the owner finds the tightest value on each side. That can show
-    that there's more than one override. They aren't told whose it is, but may well guess.
-  - A try that fits is really published, and reaches the fleet's machines. A refused one changes nothing.
 - An override can't add or remove steps. It changes steps that the base table has.
 - An override may be less careful than the base table, with a later trip or a higher ceiling, as long as
   the merged table keeps the rules.
@@ -44,9 +32,7 @@
 - An agent's key goes on working when the operator who made it leaves the site. If they kept a copy, they
   can read that site's tables, later changes included, until it's revoked. The list of keys has each maker's
   id, but only the admin can look that up, and only until the user is removed. So revoke their keys first.
-- An admin is removed only in the database. Starting the server with a new `ADMIN_NAME` adds another, but
-  neither can remove the other (403), and a new `ADMIN_PASSWORD` resets nothing. A user who forgets their
-  password has to be removed and added again.
+- A user who forgets their password has to be removed and added again.
 - There's no limit on publishing. Each publish that waits for its model's turn holds a connection to the
   database, so an owner who keeps many going at once can delay agents' fetches by seconds.
 - Names of models, sites, steps, deratings, saved searches and added users are 1 to 64 lower-case letters,
@@ -66,10 +52,7 @@
 - A base table that can't be read (500) has no tag, so the PUT that mends it has to go without `If-Match`.
 - An override may name a step and give it no value. That step counts as overridden, and a base table can't
   leave it out until the site has dropped it.
-- Dropping a step is judged as filing the rest of the override would be, so without any deratings. Two
-  overridden steps may each need the other, and can then only go together, by a PUT or by withdrawing.
-- A site that neither overrides nor derates a model uses the base table, and has no row of its own for it
-  in a search.
+- Two overridden steps may each need the other, and can then only go together, by a PUT or by withdrawing.
 - A PUT replaces all of a derating. A `null` in one gets 400, and its `models` read back in the order given.
 - A derating may name a registered model that has no base table yet.
 - A new derating at a full site gets its 400 or 422 before the 409.

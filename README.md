@@ -39,7 +39,8 @@ In another shell, log in, publish a table, override it, derate it and fetch it a
 
 ### Removing an admin
 
-No route removes an admin. To replace one:
+No route removes an admin. One admin can't remove another (403), and a new `ADMIN_PASSWORD` resets nothing.
+To replace one:
 
 1. Start the server with a new `ADMIN_NAME` and `ADMIN_PASSWORD`, which adds another admin.
 2. As the new admin, revoke any agents' keys that you don't want the old one to keep, since those go on
@@ -79,8 +80,16 @@ A table or an override that breaks a rule gets 422. The reply has the offending 
 it clashes with if there is one, and a `code`: `ceiling_rises`, `trip_out_of_order`, `release_too_close`,
 `unknown_step` or `repeated_step`. A base table that an existing override wouldn't fit gets 409
 `breaks_override`, with the `site`, `step` and `problem` if you manage that site. If you don't, the 409
-names nothing. But by seeing which tables get one, **an owner can work out the exact values of overrides at
-sites that they don't manage**. NOTES.md says how much that gives away.
+names nothing, and the admin can send the same table to see which site is holding you up.
+
+Whether the 409 comes still depends on those sites. So **an owner can work out the exact values of overrides at
+sites that they don't manage**, and you should make someone an owner only if they may know those values.
+
+- By trying tables, an owner can learn which steps are overridden somewhere, and the exact trips, ceilings and
+  gaps between trip and release that are in the way.
+- Where several sites override a step, the owner finds the tightest value on each side. That can show that
+  there's more than one override. They aren't told whose it is, but may well guess.
+- A try that fits is really published, and reaches the fleet's machines. A refused one changes nothing.
 
 A step that's dropped from an override follows the base table again, and the other steps stay as they were
 filed. Dropping the last one withdraws the override. A step that the override doesn't name gets 404. If the
@@ -116,7 +125,8 @@ Any other body gets 400. A model that isn't registered gets 422 `unknown_model`,
 ## Searching
 
 A search covers every base table, whose `site` is null, and each table that one of your sites overrides or
-derates, with its derated values. `derated` is true if a derating covers the table, even if no value changed.
+derates, with its derated values. A site that does neither uses the base table, and has no result of its own.
+`derated` is true if a derating covers the table, even if no value changed.
 A search takes `filter`, `sort`, `limit` (up to 100) and `after`. It returns `items`, the `total` on all
 pages and, if there are more, the `next` to pass as `after`. Other lists, apart from keys, are paged in
 the same way.
@@ -186,7 +196,7 @@ caller let in and any `If-Match` met:
   override that the database lists for the model fits it, and gets `breaks_override` only if one doesn't.
   It's written before that check, and undoing the write after a refusal is only tested.
 - That 409 reads the same whichever unmanaged sites are in the way, and whatever is wrong at each. Whether
-  it comes at all isn't hidden, and **gives away those overrides' values** (see NOTES.md).
+  it comes at all isn't hidden, and **gives away those overrides' values** (see above).
 
 It's also proved that no change to a base table, an override or a derating succeeds without passing the check
 of `If-Match`. That the check compares the right tags is only tested.

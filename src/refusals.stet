@@ -27,7 +27,7 @@ pub fn of_misfits(misfits: [Misfit], managed: Set<Name>) -> error.Error {
 }
 
 // The 409 reads the same whichever other sites are in the way, and whatever is wrong at each. This
-// doesn't hide that the table was refused, which tells an owner a lot (see NOTES.md).
+// doesn't hide that the table was refused, which tells an owner a lot (see README.md).
 pub proof fn hidden_misfits_change_no_refusal(one: [Misfit], other: [Misfit], managed: Set<Name>) {
   require one.filter(misfit => managed.has(misfit.site))
     == other.filter(misfit => managed.has(misfit.site))

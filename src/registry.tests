@@ -193,7 +193,7 @@ test "an owner is only told about overrides at their own sites" {
   })
 }
 
-// This is a leak that NOTES.md owns up to. If it's ever closed, change that page and README.md.
+// This is a leak that README.md owns up to. If it's ever closed, change that page and NOTES.md.
 test "an owner can work out a hidden ceiling from which base tables are refused" {
   with_fleet((Fleet { mo, ann, .. }) => {
     _ = scenes.override(ann, "oslo", "x1", `{"hot":{"ceiling":1234}}`)
