@@ -17,6 +17,9 @@ In production, set `DATABASE_URL`, and `HOST`, `PORT` and `HOSTS` (the names tha
 travel in the clear, so put it behind TLS. Any number of copies can share a database. A build from before
 deratings ignores them, so upgrade every copy before anyone files one. The same goes for `If-Match`.
 
+Restoring a backup of the database brings back any agents' keys that were revoked after it was made, so revoke
+those again.
+
 In another shell, log in, publish a table, override it, derate it and fetch it as an agent:
 
     api=http://127.0.0.1:8080
@@ -57,7 +60,7 @@ The admin counts as an owner of every model and an operator of every site.
 
 | Who | Route | What it does |
 |-|-|-|
-| Anyone | `POST /login` | Takes `name` and `password`, and returns a bearer `token` |
+| Anyone | `POST /login` | Takes `name` and `password`, and returns a bearer `token`. A user has up to 20 sessions, so a 21st login ends their oldest |
 | | `GET /healthz` | Gets 200 if this copy's database answers within 4 s, and otherwise 503. Slow searches don't hold it up |
 | A user | `POST /logout`, `POST /password` | The second takes `old_password` and `password`, and returns a new token |
 | | `GET /models`, `GET /sites` | Lists all models with their owners, or your sites with their operators |
@@ -138,6 +141,12 @@ the same way.
 
 A filter may also use `not`, `!=`, `in (…)`, `contains`, `starts_with` and `like`. An order through `steps`
 goes by a table's lowest value, or with a minus sign by its highest.
+
+Names are sorted by the database's collation, but a filter compares their bytes. So with `en-US`, `_` sorts before
+`-` and the digits, while `<` in a filter puts it after them.
+
+Each page shows the tables as they are when it's read. If a change between two pages moves a step to a place in
+the order that you've already passed, the search skips that step.
 
 A search may mention `steps` six times, between its filter and its order, but never inside `steps`. So it
 can't compare two steps of a table, as `steps.any(^steps.any(…))` or `steps.trip < steps.release` would. A
