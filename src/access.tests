@@ -5,9 +5,8 @@ import server/request_search
 import server/scenarios { TestClient }
 import server/test_db
 import server/two_worlds
-import ./scenes {
-  Fleet, agent_with, critical, hot, log_in, override, warm, with_fleet, with_server,
-}
+import ./samples { critical, hot, warm }
+import ./scenes { Fleet, agent_with, log_in, override, with_fleet, with_server }
 
 with scenarios
 

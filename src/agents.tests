@@ -1,7 +1,6 @@
-import server/db
 import server/scenarios { anonymous }
-import server/test_db
-import ./scenes { Fleet, agent_with, critical, hot, override, publish, steps_in, warm, with_fleet }
+import ./samples { critical, hot, warm }
+import ./scenes { Fleet, agent_with, override, poll, publish, steps_in, with_fleet }
 import ./throttle { Step }
 
 with scenarios
@@ -13,17 +12,15 @@ test "an agent gets its own site's table, and 304 until that changes" {
     expect steps_in(at_boot) == [warm, hot, critical] and at_boot.text_at("site") == "oslo"
     expect agent.get("/agent/tables/x2").status() == 404
 
-    var polling = agent.with_header("if-none-match", at_boot.header("etag"))
     _ = override(bo, "lima", "x1", `{"hot":{"ceiling":1000}}`)
-    expect polling.get("/agent/tables/x1").status() == 304
+    expect poll(agent, "x1", at_boot).status() == 304
 
     _ = override(ann, "oslo", "x1", `{"hot":{"ceiling":1500}}`)
-    overridden = polling.get("/agent/tables/x1")
+    overridden = poll(agent, "x1", at_boot)
     expect steps_in(overridden) == [warm, Step { ..hot, ceiling: 1500 }, critical]
 
-    polling = agent.with_header("if-none-match", overridden.header("etag"))
     _ = publish(mo, "x1", [warm, hot])
-    expect steps_in(polling.get("/agent/tables/x1")) == [warm, Step { ..hot, ceiling: 1500 }]
+    expect steps_in(poll(agent, "x1", overridden)) == [warm, Step { ..hot, ceiling: 1500 }]
   })
 }
 
@@ -71,9 +68,7 @@ test "a table that another program has broken isn't served, and can be mended" {
   with_fleet((Fleet { ann, .. }) => {
     agent = agent_with(scenes.add_key(ann, "oslo"))
     _ = override(ann, "oslo", "x1", `{"hot":{"ceiling":1500}}`)
-    with db.Pool = db.new_pool(), db.Db = test_db.of_scene() {
-      db.transaction(tx => tx.execute("update override_step set ceiling = 9000"))
-    }
+    scenes.as_another_program("update override_step set ceiling = 9000")
 
     expect agent.get("/agent/tables/x1").status() == 500
 
@@ -85,9 +80,7 @@ test "a table that another program has broken isn't served, and can be mended" {
 test "a table whose steps another program has deleted isn't served, and can be mended" {
   with_fleet((Fleet { mo, ann, .. }) => {
     agent = agent_with(scenes.add_key(ann, "oslo"))
-    with db.Pool = db.new_pool(), db.Db = test_db.of_scene() {
-      db.transaction(tx => tx.execute("delete from base_step"))
-    }
+    scenes.as_another_program("delete from base_step")
 
     expect agent.get("/agent/tables/x1").status() == 500
     for path in ["/models/x1/table", "/sites/oslo/tables/x1", "/tables"] {

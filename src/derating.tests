@@ -1,10 +1,11 @@
-const warm = Step { name: "warm", trip: 700, release: 650, ceiling: 3000 }
-const hot = Step { name: "hot", trip: 850, release: 800, ceiling: 1999 }
+import ./samples { hot, warm }
 
-fn derated(deratings: [Derating], take steps: List<Step> = [warm, hot]) -> Text {
+// A share of this ceiling has to be rounded.
+const odd_hot = Step { ..hot, ceiling: 1999 }
+
+fn derated(deratings: [Derating], take steps: List<Step> = [warm, odd_hot]) -> Text {
   if steps.is_empty() { panic("a table needs a step") }
-  found = derate(Table(0, steps), deratings).steps
-  found.map(step => "{step.trip}/{step.release}/{step.ceiling}").join(" ")
+  samples.numbers_of(derate(Table(0, steps), deratings).steps)
 }
 
 test "each number changes only its own values, and a share is rounded down" {

@@ -1,11 +1,8 @@
 import json
 import tasks
-import server/db
 import server/scenarios { Reply, TestClient, kill, start }
-import server/test_db
-import ./scenes {
-  Fleet, agent_with, derate, hot, numbers_in, override, publish, warm, with_hot_room,
-}
+import ./samples { hot, warm }
+import ./scenes { Fleet, agent_with, derate, numbers_in, override, poll, publish, with_hot_room }
 import ./throttle { Step }
 
 with scenarios
@@ -103,11 +100,9 @@ test "a derating that makes no sense is refused, and the last one stays" {
 
 // Leaves Oslo with room for one more.
 fn nearly_fill_oslo() {
-  with db.Pool = db.new_pool(), db.Db = test_db.of_scene() {
-    db.transaction(tx => tx.execute("""
-      insert into derating (site, name, earlier) select 'oslo', 'copy' || n, 1 from generate_series(1, 98) n
-      """))
-  }
+  scenes.as_another_program("""
+    insert into derating (site, name, earlier) select 'oslo', 'copy' || n, 1 from generate_series(1, 98) n
+    """)
 }
 
 test "a site that has 100 deratings can replace one, but not add one" {
@@ -141,11 +136,6 @@ test "of two deratings that arrive at once for a site's last place, just one is 
 }
 
 // ## Derated tables
-
-// Fetches the table again, with the ETag of an earlier reply.
-fn poll(agent: TestClient, model: Str, earlier: Reply) -> Reply {
-  agent.with_header("if-none-match", earlier.header("etag")).get("/agent/tables/{model}")
-}
 
 test "a derating covers its own site's tables, whatever the base tables become" {
   with_hot_room((Fleet { mo, ann, bo, .. }) => {

@@ -2,6 +2,7 @@
 import json
 import random { Rng }
 import server/scenarios { TestClient }
+import ./samples { critical, hot, warm }
 import ./scenes { Fleet, steps_in }
 import ./throttle { Change, Override, Step }
 
@@ -210,9 +211,7 @@ test "what's accepted, fetched and found follows a plain model" {
   set_time_limit(5m)
   scenes.with_fleet(fleet => {
     var rng = random.new(2027), seen = Set<Text>()
-    var models = [
-      Model { name: "x1", margin: 50, base: [scenes.warm, scenes.hot, scenes.critical] },
-    ]
+    var models = [Model { name: "x1", margin: 50, base: [warm, hot, critical] }]
     for _ in 0..600 {
       site = sites[rng.below(2)]
       _ = seen.add(match rng.below(10) {

@@ -1,8 +1,7 @@
 import tasks
 import server/scenarios { kill, start }
-import ./scenes {
-  Fleet, with_fleet, add_owner, add_user, critical, hot, log_in, steps_in, warm, with_server,
-}
+import ./samples { critical, hot, warm }
+import ./scenes { Fleet, with_fleet, add_owner, add_user, log_in, steps_in, with_server }
 
 with scenarios
 

@@ -1,6 +1,4 @@
-import server/db
 import server/scenarios
-import server/test_db
 import ./scenes { Fleet, override, with_fleet }
 
 with scenarios
@@ -56,12 +54,10 @@ test "a search that couldn't be run isn't saved" {
 test "someone who is at the quota can replace a search, but not add one" {
   with_fleet((Fleet { ann, .. }) => {
     _ = ann.put("/searches/mine", overridden)
-    with db.Pool = db.new_pool(), db.Db = test_db.of_scene() {
-      db.transaction(tx => tx.execute("""
-        insert into saved_search
-        select member_id, 'copy' || n, subject, filter, sort from saved_search, generate_series(1, 998) n
-        """))
-    }
+    scenes.as_another_program("""
+      insert into saved_search
+      select member_id, 'copy' || n, subject, filter, sort from saved_search, generate_series(1, 998) n
+      """)
 
     expect ann.put("/searches/last", overridden).status() == 204
     expect ann.put("/searches/another", overridden).text_at("code") == "too_many_searches"

@@ -1,16 +1,25 @@
 // Helpers for tests that run the real server beside an empty database, on a simulated network.
 import json
+import sql
 import server/db { Schema }
 import server/scenarios { Reply, TestClient, anonymous, as_user }
 import server/test_db
 import ./database
 import ./derating { DeratedStep }
 import ./main as server
+import ./samples { critical, hot, warm }
 import ./throttle { Step }
 
 pub fn with_server(scene: fn()) {
   settings = ["ADMIN_NAME=admin", "ADMIN_PASSWORD=the password of admin"]
   test_db.run(server.main, database.Migrations.steps, settings: settings, scene)
+}
+
+// Writes to the scene's database without going through the server.
+pub fn as_another_program(statement: sql.Statement) {
+  with db.Pool = db.new_pool(), db.Db = test_db.of_scene() {
+    db.transaction(tx => tx.execute(statement))
+  }
 }
 
 pub fn credentials(name: Str) -> Text {
@@ -46,10 +55,6 @@ pub fn add_operator(admin: TestClient, name: Str, site: Str) -> TestClient {
 // What the library logs when a change finds that the rows it has loaded aren't valid.
 pub const damage_warning: Str = "already break their rule"
 
-pub const warm = Step { name: "warm", trip: 700, release: 650, ceiling: 3000 }
-pub const hot = Step { name: "hot", trip: 850, release: 800, ceiling: 2000 }
-pub const critical = Step { name: "critical", trip: 950, release: 900, ceiling: 800 }
-
 pub fn publish(owner: TestClient, model: Str, steps: List<Step>, margin: Int = 50) -> Reply {
   owner.put(
     "/models/{model}/table",
@@ -59,10 +64,8 @@ pub fn publish(owner: TestClient, model: Str, steps: List<Step>, margin: Int = 5
 
 pub fn steps_in(reply: Reply) -> List<Step> { json.decode<List<Step>>(reply.json_at("steps")) }
 
-// Writes each of a table's steps as trip/release/ceiling.
 pub fn numbers_in(reply: Reply) -> Text {
-  steps = json.decode<List<DeratedStep>>(reply.json_at("steps"))
-  steps.map(step => "{step.trip}/{step.release}/{step.ceiling}").join(" ")
+  samples.numbers_of(json.decode<List<DeratedStep>>(reply.json_at("steps")))
 }
 
 // `changes` is a JSON object, with a member for each step.
@@ -102,6 +105,11 @@ pub fn add_key(operator: TestClient, site: Str) -> Reply {
 // Returns a machine that has the key in `added`.
 pub fn agent_with(added: Reply) -> TestClient {
   as_user("agent").with_header("authorization", "Bearer {added.text_at("key")}")
+}
+
+// Fetches the table again, with the ETag of an earlier reply.
+pub fn poll(agent: TestClient, model: Str, earlier: Reply) -> Reply {
+  agent.with_header("if-none-match", earlier.header("etag")).get("/agent/tables/{model}")
 }
 
 pub fn search(

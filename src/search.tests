@@ -1,9 +1,8 @@
 import json
 import tasks
-import server/db
 import server/scenarios { Reply, TestClient }
-import server/test_db
-import ./scenes { Fleet, critical, derate, hot, override, publish, warm, with_hot_room }
+import ./samples { critical, hot, warm }
+import ./scenes { Fleet, derate, override, publish, with_hot_room }
 import ./throttle { Step }
 
 with scenarios
@@ -169,9 +168,7 @@ test "no odd filter or borrowed cursor tells an outsider that an override or a d
 }
 
 fn break_override_at_lima() {
-  with db.Pool = db.new_pool(), db.Db = test_db.of_scene() {
-    db.transaction(tx => tx.execute("update override_step set ceiling = 9000 where site = 'lima'"))
-  }
+  scenes.as_another_program("update override_step set ceiling = 9000 where site = 'lima'")
 }
 
 test "a table that another program has broken isn't shown, and other sites can't tell" {
@@ -354,9 +351,7 @@ test "a model that's added just as a site is derated or lifted is found as it's 
 
 test "a step that doesn't follow from the deratings themselves isn't shown" {
   with_hot_room((Fleet { ann, .. }) => {
-    with db.Pool = db.new_pool(), db.Db = test_db.of_scene() {
-      db.transaction(tx => tx.execute("update derated_model set percent = 50"))
-    }
+    scenes.as_another_program("update derated_model set percent = 50")
 
     expect ann.get("/steps").status() == 500
     expect scenes.numbers_in(ann.get("/sites/oslo/tables/x2")) == "850/830/1799"

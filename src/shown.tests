@@ -1,6 +1,6 @@
+import ./samples { warm }
 import ./throttle { Change }
 
-const warm = Step { name: "warm", trip: 700, release: 650, ceiling: 3000 }
 const shown_warm = DeratedStep { name: "warm", trip: 700, release: 650, ceiling: 3000 }
 
 // No request can try this, since the search's SQL has already left such a table out.

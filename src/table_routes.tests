@@ -1,9 +1,8 @@
 // Dropping one step of an override. registry.tests has the other routes for tables and overrides.
 import tasks
-import server/db
 import server/scenarios { TestClient }
-import server/test_db
-import ./scenes { Fleet, agent_with, critical, hot, numbers_in, override, search, warm }
+import ./samples { critical, hot, warm }
+import ./scenes { Fleet, agent_with, numbers_in, override, poll, search }
 
 with scenarios
 
@@ -29,13 +28,13 @@ fn filed_at(operator: TestClient, site: Str) -> Text {
 test "a dropped step follows the base table again, and nothing else changes" {
   with_overrides((Fleet { mo, ann, bo, .. }) => {
     agent = agent_with(scenes.add_key(ann, "oslo"))
-    polling = agent.with_header("if-none-match", agent.get("/agent/tables/x1").header("etag"))
+    at_boot = agent.get("/agent/tables/x1")
 
     dropped = scenes.drop_step(ann, "oslo", "x1", "hot")
     expect dropped.status() == 200
     expect numbers_in(dropped) == "700/650/2800 850/800/2000 950/900/1000"
     expect ann.get("/sites/oslo/overrides/x1").body == `{"steps":{"warm":{"ceiling":2800}}}`
-    fetched = polling.get("/agent/tables/x1")
+    fetched = poll(agent, "x1", at_boot)
     expect fetched.status() == 200 and fetched.body == dropped.body
 
     expect numbers_in(bo.get("/sites/lima/tables/x1")) == "700/650/3000 850/800/1800 950/900/1000"
@@ -148,11 +147,11 @@ test "a step with no values can be dropped, which leaves the agent's ETag good" 
   with_overrides((Fleet { ann, .. }) => {
     _ = override(ann, "oslo", "x1", `{"warm":{"ceiling":2800},"crit":{}}`)
     agent = agent_with(scenes.add_key(ann, "oslo"))
-    polling = agent.with_header("if-none-match", agent.get("/agent/tables/x1").header("etag"))
+    at_boot = agent.get("/agent/tables/x1")
 
     expect scenes.drop_step(ann, "oslo", "x1", "crit").status() == 200
     expect filed_at(ann, "oslo") == `{"warm":{"ceiling":2800}}`
-    expect polling.get("/agent/tables/x1").status() == 304
+    expect poll(agent, "x1", at_boot).status() == 304
   })
 }
 
@@ -187,9 +186,7 @@ test "a step that the others need can't be dropped, even if a derating would hid
 
 test "dropping a step that another program has broken mends the table" {
   with_overrides((Fleet { ann, .. }) => {
-    with db.Pool = db.new_pool(), db.Db = test_db.of_scene() {
-      db.transaction(tx => tx.execute("update override_step set ceiling = 9000 where name = 'hot'"))
-    }
+    scenes.as_another_program("update override_step set ceiling = 9000 where name = 'hot'")
 
     expect scenes.drop_step(ann, "oslo", "x1", "warm").status() == 422
     expect numbers_in(scenes.drop_step(ann, "oslo", "x1", "hot"))

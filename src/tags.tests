@@ -3,7 +3,8 @@ import json
 import random
 import tasks
 import server/scenarios { Reply, TestClient }
-import ./scenes { Fleet, critical, derate, hot, override, publish, steps_in, warm }
+import ./samples { critical, hot, warm }
+import ./scenes { Fleet, derate, override, publish, steps_in }
 import ./throttle { Step }
 
 with scenarios

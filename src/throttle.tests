@@ -1,6 +1,4 @@
-const warm = Step { name: "warm", trip: 700, release: 650, ceiling: 3000 }
-const hot = Step { name: "hot", trip: 850, release: 800, ceiling: 2000 }
-const critical = Step { name: "critical", trip: 950, release: 900, ceiling: 800 }
+import ./samples { critical, hot, warm }
 
 test "a release may sit exactly the margin below its trip, and no closer" {
   expect Table(50, [warm, hot, critical]).steps == [warm, hot, critical]

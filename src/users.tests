@@ -1,6 +1,4 @@
-import server/db
 import server/scenarios { anonymous, as_user, kill, start }
-import server/test_db
 import ./scenes { credentials, with_server }
 
 with scenarios
@@ -51,9 +49,7 @@ test "an admin is removed in the database, and stays removed" {
     next = scenes.log_in("next")
     expect next.delete("/users/admin").status() == 403
 
-    with db.Pool = db.new_pool(), db.Db = test_db.of_scene() {
-      db.transaction(tx => tx.execute("delete from st_member where name = 'admin'"))
-    }
+    scenes.as_another_program("delete from st_member where name = 'admin'")
 
     expect fleet.admin.get("/users").status() == 401 and next.get("/users").status() == 200
     expect agent.get("/agent/tables/x1").status() == 200
