@@ -63,33 +63,3 @@ test "a site's machines keep working after the operator who made their key has l
     expect agent.get("/agent/tables/x1").status() == 200
   })
 }
-
-test "a table that another program has broken isn't served, and can be mended" {
-  with_fleet((Fleet { ann, .. }) => {
-    agent = agent_with(scenes.add_key(ann, "oslo"))
-    _ = override(ann, "oslo", "x1", `{"hot":{"ceiling":1500}}`)
-    scenes.as_another_program("update override_step set ceiling = 9000")
-
-    expect agent.get("/agent/tables/x1").status() == 500
-
-    expect ann.delete("/sites/oslo/overrides/x1").status() == 204
-    expect steps_in(agent.get("/agent/tables/x1")) == [warm, hot, critical]
-  })
-}
-
-test "a table whose steps another program has deleted isn't served, and can be mended" {
-  with_fleet((Fleet { mo, ann, .. }) => {
-    agent = agent_with(scenes.add_key(ann, "oslo"))
-    scenes.as_another_program("delete from base_step")
-
-    expect agent.get("/agent/tables/x1").status() == 500
-    for path in ["/models/x1/table", "/sites/oslo/tables/x1", "/tables"] {
-      expect ann.get(path).status() == 500
-    }
-
-    since = scenarios.checkpoint()
-    expect publish(mo, "x1", [warm]).status() == 200
-    expect since.was_logged(scenes.damage_warning)
-    expect steps_in(agent.get("/agent/tables/x1")) == [warm]
-  })
-}

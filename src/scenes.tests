@@ -52,9 +52,6 @@ pub fn add_operator(admin: TestClient, name: Str, site: Str) -> TestClient {
   operator
 }
 
-// What the library logs when a change finds that the rows it has loaded aren't valid.
-pub const damage_warning: Str = "already break their rule"
-
 pub fn publish(owner: TestClient, model: Str, steps: List<Step>, margin: Int = 50) -> Reply {
   owner.put(
     "/models/{model}/table",
@@ -122,6 +119,14 @@ pub fn search(
   person.get("{path}?filter={filter.percent_encode()}&sort={sort.percent_encode()}{rest}")
 }
 
+data TableName is json.Json { model: Text, site: Text? }
+
+// Writes each table on a page as model:site.
+pub fn tables_found(reply: Reply) -> Text {
+  found = json.decode<List<TableName>>(reply.json_at("items"))
+  found.map(each => "{each.model}:{each.site else "base"}").join(" ")
+}
+
 // The fleet, but x1 has just warm and hot, and there's a model x2. Oslo has the derating `room`.
 pub fn with_hot_room(scene: fn(Fleet)) {
   with_fleet(fleet => {
@@ -130,6 +135,22 @@ pub fn with_hot_room(scene: fn(Fleet)) {
     expect publish(fleet.admin, "x2", [only], margin: 20).status() == 200
     expect publish(fleet.mo, "x1", [warm, hot]).status() == 200
     expect derate(fleet.ann, "oslo", "room", `{"earlier":50,"percent":90}`).status() == 200
+    scene(fleet)
+  })
+}
+
+// The fleet, but Oslo and Lima each override x1, and the admin has published a table for x2.
+pub fn with_four_tables(scene: fn(Fleet)) {
+  with_fleet(fleet => {
+    _ = fleet.admin.put("/models/x2", "")
+    _ = publish(fleet.admin, "x2", [Step { ..warm, trip: 720, ceiling: 2400 }], margin: 20)
+    _ = override(fleet.ann, "oslo", "x1", `{"hot":{"ceiling":1500}}`)
+    _ = override(
+      fleet.bo,
+      "lima",
+      "x1",
+      `{"warm":{"trip":600,"release":500},"critical":{"ceiling":400}}`,
+    )
     scene(fleet)
   })
 }

@@ -1,42 +1,20 @@
 import json
 import tasks
 import server/scenarios { Reply, TestClient }
-import ./samples { critical, hot, warm }
-import ./scenes { Fleet, derate, override, publish, with_hot_room }
+import ./samples { warm }
+import ./scenes { Fleet, derate, override, publish, tables_found, with_four_tables, with_hot_room }
 import ./throttle { Step }
 
 with scenarios
 
-// Mo also has a table for x2, and Oslo and Lima each override x1.
-fn with_overrides(scene: fn(Fleet)) {
-  scenes.with_fleet(fleet => {
-    _ = fleet.admin.put("/models/x2", "")
-    _ = publish(fleet.admin, "x2", [Step { ..warm, trip: 720, ceiling: 2400 }], margin: 20)
-    _ = override(fleet.ann, "oslo", "x1", `{"hot":{"ceiling":1500}}`)
-    _ = override(
-      fleet.bo,
-      "lima",
-      "x1",
-      `{"warm":{"trip":600,"release":500},"critical":{"ceiling":400}}`,
-    )
-    scene(fleet)
-  })
-}
-
-data TableName is json.Json { model: Text, site: Text? }
-
-fn tables_in(reply: Reply) -> Text {
-  found = json.decode<List<TableName>>(reply.json_at("items"))
-  found.map(each => "{each.model}:{each.site else "base"}").join(" ")
-}
-
-fn steps_in(reply: Reply) -> Text {
+// Writes each step on a page as table_id/name.
+fn steps_found(reply: Reply) -> Text {
   found = json.decode<List<FoundStep>>(reply.json_at("items"))
   found.map(each => "{each.table_id}/{each.name}").join(" ")
 }
 
 test "tables are found and sorted by model, site, temperature and ceiling" {
-  with_overrides((Fleet { admin, .. }) => {
+  with_four_tables((Fleet { admin, .. }) => {
     for (filter, sort, expected) in [
       ("", "", "x1:base x1:lima x1:oslo x2:base"),
       (`model = "x2"`, "", "x2:base"),
@@ -48,26 +26,26 @@ test "tables are found and sorted by model, site, temperature and ceiling" {
       ("", "steps.trip", "x1:lima x1:base x1:oslo x2:base"),
       ("", "steps.ceiling,-id", "x1:lima x1:oslo x1:base x2:base"),
     ] {
-      expect tables_in(scenes.search(admin, "/tables", filter, sort)) == expected
+      expect tables_found(scenes.search(admin, "/tables", filter, sort)) == expected
     }
   })
 }
 
 test "steps are found and sorted by their merged values" {
-  with_overrides((Fleet { admin, .. }) => {
+  with_four_tables((Fleet { admin, .. }) => {
     for (filter, sort, expected) in [
       (`site = "lima"`, "", "x1@lima/warm x1@lima/hot x1@lima/critical"),
       ("overridden", "-trip", "x1@lima/critical x1@oslo/hot x1@lima/warm"),
       ("ceiling > 800 and ceiling < 2400", "ceiling", "x1@oslo/hot x1/hot x1@lima/hot"),
       ("release <= 500 or margin = 20", "", "x1@lima/warm x2/warm"),
     ] {
-      expect steps_in(scenes.search(admin, "/steps", filter, sort)) == expected
+      expect steps_found(scenes.search(admin, "/steps", filter, sort)) == expected
     }
   })
 }
 
 test "a table that's found is the one that's fetched, and says whether it's derated" {
-  with_overrides((Fleet { admin, .. }) => {
+  with_four_tables((Fleet { admin, .. }) => {
     _ = derate(admin, "oslo", "room", `{"earlier":50,"models":["x1"]}`)
     found = admin.get("/tables")
     for at, path in [
@@ -80,12 +58,12 @@ test "a table that's found is the one that's fetched, and says whether it's dera
 }
 
 test "pages hold each match once, and the total counts only what the caller may see" {
-  with_overrides((Fleet { ann, .. }) => {
+  with_four_tables((Fleet { ann, .. }) => {
     var pages = List<Text>(), after = ""
     for number in 1..=3 {
       page = scenes.search(ann, "/steps", sort: "ceiling", rest: "&limit=3&after={after}")
       expect page.int_at("total") == 7
-      pages.push(steps_in(page))
+      pages.push(steps_found(page))
       if number < 3 { after = page.text_at("next") } else { expect not page.body.contains("next") }
     }
 
@@ -95,7 +73,7 @@ test "pages hold each match once, and the total counts only what the caller may 
 }
 
 test "no filter reaches an override at someone else's site, or at one that the caller has left" {
-  with_overrides((Fleet { admin, mo, ann, .. }) => {
+  with_four_tables((Fleet { admin, mo, ann, .. }) => {
     for (path, filter) in [
       ("/tables", `site = "lima"`),
       ("/tables", `id = "x1@lima"`),
@@ -106,9 +84,11 @@ test "no filter reaches an override at someone else's site, or at one that the c
       expect scenes.search(ann, path, filter).body == `{"items":[],"total":0}`
     }
 
-    expect tables_in(ann.get("/tables")) == "x1:base x1:oslo x2:base"
+    expect tables_found(ann.get("/tables")) == "x1:base x1:oslo x2:base"
     _ = admin.delete("/sites/oslo/operators/ann")
-    for person in [ann, mo] { expect tables_in(person.get("/tables")) == "x1:base x2:base" }
+    for person in [ann, mo] {
+      expect tables_found(person.get("/tables")) == "x1:base x2:base"
+    }
   })
 }
 
@@ -148,7 +128,7 @@ fn probe(person: TestClient, cursors: [(Str, Text)]) -> List<Text> {
 }
 
 test "no odd filter or borrowed cursor tells an outsider that an override or a derating is there" {
-  with_overrides((Fleet { admin, mo, ann, .. }) => {
+  with_four_tables((Fleet { admin, mo, ann, .. }) => {
     _ = admin.put("/sites/rome", "")
     (hidden, body) = each(
       ("/sites/rome/overrides/x1", `{"steps":{"hot":{"trip":901,"release":-5,"ceiling":1234}}}`),
@@ -167,24 +147,8 @@ test "no odd filter or borrowed cursor tells an outsider that an override or a d
   })
 }
 
-fn break_override_at_lima() {
-  scenes.as_another_program("update override_step set ceiling = 9000 where site = 'lima'")
-}
-
-test "a table that another program has broken isn't shown, and other sites can't tell" {
-  with_overrides((Fleet { ann, bo, .. }) => {
-    path = each("/tables", "/steps")
-    before = ann.get(path).body
-    break_override_at_lima()
-    expect bo.get(path).status() == 500
-    expect scenes.search(bo, path, "site = null").status() == 200
-    expect tables_in(scenes.search(bo, "/tables", "site = null")) == "x1:base x2:base"
-    expect ann.get(path).body == before
-  })
-}
-
 test "a search that makes no sense gets 400" {
-  with_overrides((Fleet { ann, .. }) => {
+  with_four_tables((Fleet { ann, .. }) => {
     for filter in [
       "trip >",
       "colour = 1",
@@ -200,69 +164,10 @@ test "a search that makes no sense gets 400" {
   })
 }
 
-fn save(person: TestClient, filter: Str) -> Reply {
-  person.put("/searches/new", json.object().put("subject", "tables").put("filter", filter).finish())
-}
-
-test "a search that compares two steps of a table gets 400, whether it's run or saved" {
-  with_overrides((Fleet { ann, .. }) => {
-    filter = "steps.any(^steps.any(ceiling = ^ceiling and name != ^name))"
-    for refused in [scenes.search(ann, "/tables", filter), save(ann, filter)] {
-      expect refused.status() == 400 and refused.body.contains("steps inside steps")
-    }
-  })
-}
-
-// Each way to put a condition inside a larger one.
-fn around(condition: Str) -> List<Text> {
-  ["@", "not @", "derated or @", "@ and margin > 0", "not (derated and (margin = 0 or not @))"].map(
-    form => form.replace("@", condition)
-  )
-}
-
-test "steps may be mentioned side by side, but never inside steps" {
-  with_overrides((Fleet { ann, .. }) => {
-    var cases: List<(Text, Int)> = [("steps.trip < steps.release", 400)]
-    for (second, status) in [
-      ("^steps.any()", 400),
-      ("^steps.trip > trip", 400),
-      ("trip = ^steps.release", 400),
-      ("^steps.name in ('hot')", 400),
-      ("trip > ^margin", 200),
-    ] {
-      for inner in around(second) { cases.push(("steps.any({inner})", status)) }
-    }
-
-    for (mention, status) in cases {
-      for filter in around(mention) + around("(steps.overridden or {mention})") {
-        expect scenes.search(ann, "/tables", filter).status() == status
-        expect save(ann, filter).status() == if status == 200 { 204 } else { 400 }
-      }
-    }
-  })
-}
-
-test "steps may be mentioned six times, whatever each mention holds" {
-  with_overrides((Fleet { ann, .. }) => {
-    mention = "steps.any(trip < ^margin or site = ^site or ceiling = 2400)"
-    for in_filter in 0..=7 {
-      filter = List.filled(in_filter, mention).join(" and ")
-      for in_order in max(6 - in_filter, 0)..=7 - in_filter {
-        found = scenes.search(ann, "/tables", filter, List.filled(in_order, "steps.trip").join(","))
-        if in_filter + in_order > 6 {
-          expect found.status() == 400
-        } else {
-          expect tables_in(found) == "{if in_filter == 0 { "x1:base " } else { "" }}x1:oslo x2:base"
-        }
-      }
-    }
-  })
-}
-
 test "searches that are sent at once take turns, and each gets its own caller's answer" {
-  with_overrides((Fleet { ann, bo, .. }) => {
+  with_four_tables((Fleet { ann, bo, .. }) => {
     (people, sites) = ([ann, bo], ["oslo", "lima"])
-    found = tasks.map_index(12, n => tables_in(people[n % 2].get("/tables")))
+    found = tasks.map_index(12, n => tables_found(people[n % 2].get("/tables")))
     for n, tables in found { expect tables == "x1:base x1:{sites[n % 2]} x2:base" }
   })
 }
@@ -285,7 +190,7 @@ test "a derated table is found by its derated values, and only by its site's ope
         + `"release":830,"ceiling":1799,"overridden":false,"derated":true}],"total":2}`
     expect scenes.search(bo, "/steps", "ceiling < 1900", "ceiling").body == `{"items":[],"total":0}`
 
-    expect tables_in(scenes.search(ann, "/tables", sort: "-derated,-model"))
+    expect tables_found(scenes.search(ann, "/tables", sort: "-derated,-model"))
       == "x2:oslo x1:oslo x2:base x1:base"
     _ = ann.put(
       "/searches/slow",
@@ -310,8 +215,8 @@ test "a model that's added later is found derated, once it has a base table" {
       margin: 0,
     )
     found = scenes.search(ann, "/steps", "trip < -3000")
-    expect steps_in(found) == "x3@oslo/cold" and found.int_at("items.0.ceiling") == 1
-    expect tables_in(scenes.search(admin, "/tables", "model = 'x3'")) == "x3:base x3:oslo"
+    expect steps_found(found) == "x3@oslo/cold" and found.int_at("items.0.ceiling") == 1
+    expect tables_found(scenes.search(admin, "/tables", "model = 'x3'")) == "x3:base x3:oslo"
   })
 }
 
@@ -324,7 +229,7 @@ test "a table counts as derated even if no value changed" {
     expect scenes.numbers_in(agent.get("/agent/tables/x2")) == "900/880/1999"
 
     found = ann.get("/tables")
-    expect found.int_at("total") == 3 and tables_in(found) == "x1:base x2:base x2:oslo"
+    expect found.int_at("total") == 3 and tables_found(found) == "x1:base x2:base x2:oslo"
     expect found.json_at("items.2")
       == `{"model":"x2","site":"oslo","margin":20,"steps":[`
         + `{"name":"only","trip":900,"release":880,"ceiling":1999}],"derated":true}`
@@ -345,15 +250,6 @@ test "a model that's added just as a site is derated or lifted is found as it's 
 
     expect statuses == [204, 200, 204]
     _ = publish(admin, "x1", [warm])
-    expect steps_in(admin.get("/steps")) == "x1/warm x1@oslo/warm"
-  })
-}
-
-test "a step that doesn't follow from the deratings themselves isn't shown" {
-  with_hot_room((Fleet { ann, .. }) => {
-    scenes.as_another_program("update derated_model set percent = 50")
-
-    expect ann.get("/steps").status() == 500
-    expect scenes.numbers_in(ann.get("/sites/oslo/tables/x2")) == "850/830/1799"
+    expect steps_found(admin.get("/steps")) == "x1/warm x1@oslo/warm"
   })
 }

@@ -1,8 +1,9 @@
-// Dropping one step of an override. registry.tests has the other routes for tables and overrides.
+// Dropping one step of an override.
 import tasks
 import server/scenarios { TestClient }
 import ./samples { critical, hot, warm }
 import ./scenes { Fleet, agent_with, numbers_in, override, poll, search }
+import ./throttle { Step }
 
 with scenarios
 
@@ -12,7 +13,7 @@ const at_lima: Str = `{"hot":{"ceiling":1800}}`
 const base_numbers: Str = "700/650/3000 850/800/2000 950/900/1000"
 
 // The fleet, but x1 has warm, hot and crit, and both sites override it.
-fn with_overrides(scene: fn(Fleet)) {
+fn with_steps_to_drop(scene: fn(Fleet)) {
   scenes.with_fleet(fleet => {
     expect scenes.publish(fleet.mo, "x1", [warm, hot, crit]).status() == 200
     expect override(fleet.ann, "oslo", "x1", at_oslo).status() == 200
@@ -26,7 +27,7 @@ fn filed_at(operator: TestClient, site: Str) -> Text {
 }
 
 test "a dropped step follows the base table again, and nothing else changes" {
-  with_overrides((Fleet { mo, ann, bo, .. }) => {
+  with_steps_to_drop((Fleet { mo, ann, bo, .. }) => {
     agent = agent_with(scenes.add_key(ann, "oslo"))
     at_boot = agent.get("/agent/tables/x1")
 
@@ -44,7 +45,7 @@ test "a dropped step follows the base table again, and nothing else changes" {
 }
 
 test "dropping the last step withdraws the override" {
-  with_overrides((Fleet { ann, .. }) => {
+  with_steps_to_drop((Fleet { ann, .. }) => {
     expect numbers_in(scenes.drop_step(ann, "oslo", "x1", "warm"))
       == "700/650/3000 830/780/1500 950/900/1000"
 
@@ -59,7 +60,7 @@ test "dropping the last step withdraws the override" {
 }
 
 test "a dropped step is still derated, and searches no longer count it as overridden" {
-  with_overrides((Fleet { ann, .. }) => {
+  with_steps_to_drop((Fleet { ann, .. }) => {
     _ = scenes.derate(ann, "oslo", "room", `{"earlier":50,"percent":90}`)
     expect numbers_in(scenes.drop_step(ann, "oslo", "x1", "hot"))
       == "650/600/2520 800/750/1800 900/850/900"
@@ -75,7 +76,7 @@ test "a dropped step is still derated, and searches no longer count it as overri
 }
 
 test "only a step that the override names can be dropped, and only by the site's operators" {
-  with_overrides((Fleet { mo, ann, bo, .. }) => {
+  with_steps_to_drop((Fleet { mo, ann, bo, .. }) => {
     for step in ["crit", "nope", "Hot"] {
       expect scenes.drop_step(ann, "oslo", "x1", step).status() == 404
     }
@@ -91,7 +92,7 @@ test "only a step that the override names can be dropped, and only by the site's
 }
 
 test "a base table can leave out a step once it has been dropped" {
-  with_overrides((Fleet { mo, ann, .. }) => {
+  with_steps_to_drop((Fleet { mo, ann, .. }) => {
     refused = scenes.publish(mo, "x1", [hot, crit])
     expect refused.status() == 409 and refused.text_at("code") == "breaks_override"
 
@@ -103,7 +104,7 @@ test "a base table can leave out a step once it has been dropped" {
 }
 
 test "two operators who drop different steps at once both succeed" {
-  with_overrides((Fleet { admin, ann, .. }) => {
+  with_steps_to_drop((Fleet { admin, ann, .. }) => {
     statuses = simulate(only: [], () => tasks.map_index(2, sender => match sender {
       0 => scenes.drop_step(ann, "oslo", "x1", "warm").status()
       else => scenes.drop_step(admin, "oslo", "x1", "hot").status()
@@ -116,7 +117,7 @@ test "two operators who drop different steps at once both succeed" {
 }
 
 test "a drop never brings back values that another operator has just replaced" {
-  with_overrides((Fleet { admin, ann, .. }) => {
+  with_steps_to_drop((Fleet { admin, ann, .. }) => {
     replacement = `{"hot":{"ceiling":1400},"warm":{"ceiling":2700}}`
     statuses = simulate(only: [], () => tasks.map_index(2, sender => match sender {
       0 => scenes.drop_step(ann, "oslo", "x1", "hot").status()
@@ -131,7 +132,7 @@ test "a drop never brings back values that another operator has just replaced" {
 
 // Each fits the tables as they were, but together they'd make the ceiling rise.
 test "of a drop and a base table that clash and arrive at once, just one is saved" {
-  with_overrides((Fleet { mo, ann, .. }) => {
+  with_steps_to_drop((Fleet { mo, ann, .. }) => {
     statuses = simulate(only: [], () => tasks.map_index(2, sender => match sender {
       0 => scenes.publish(mo, "x1", [warm, Step { ..hot, ceiling: 2900 }, crit]).status()
       else => scenes.drop_step(ann, "oslo", "x1", "hot").status()
@@ -144,7 +145,7 @@ test "of a drop and a base table that clash and arrive at once, just one is save
 }
 
 test "a step with no values can be dropped, which leaves the agent's ETag good" {
-  with_overrides((Fleet { ann, .. }) => {
+  with_steps_to_drop((Fleet { ann, .. }) => {
     _ = override(ann, "oslo", "x1", `{"warm":{"ceiling":2800},"crit":{}}`)
     agent = agent_with(scenes.add_key(ann, "oslo"))
     at_boot = agent.get("/agent/tables/x1")
@@ -156,7 +157,7 @@ test "a step with no values can be dropped, which leaves the agent's ETag good" 
 }
 
 test "an override stays while it names a step, even one with no values" {
-  with_overrides((Fleet { ann, .. }) => {
+  with_steps_to_drop((Fleet { ann, .. }) => {
     _ = override(ann, "oslo", "x1", `{"warm":{"ceiling":2800},"crit":{}}`)
     expect numbers_in(scenes.drop_step(ann, "oslo", "x1", "warm")) == base_numbers
     expect filed_at(ann, "oslo") == `{"crit":{}}`
@@ -164,7 +165,7 @@ test "an override stays while it names a step, even one with no values" {
 }
 
 test "a step that the others need can't be dropped, even if a derating would hide the harm" {
-  with_overrides((Fleet { ann, .. }) => {
+  with_steps_to_drop((Fleet { ann, .. }) => {
     _ = scenes.derate(ann, "oslo", "room", `{"at_most":500}`)
     for (changes, code, step) in [
       (`{"hot":{"ceiling":1500},"warm":{"ceiling":1800}}`, "ceiling_rises", "warm"),
@@ -185,7 +186,7 @@ test "a step that the others need can't be dropped, even if a derating would hid
 }
 
 test "dropping a step that another program has broken mends the table" {
-  with_overrides((Fleet { ann, .. }) => {
+  with_steps_to_drop((Fleet { ann, .. }) => {
     scenes.as_another_program("update override_step set ceiling = 9000 where name = 'hot'")
 
     expect scenes.drop_step(ann, "oslo", "x1", "warm").status() == 422
