@@ -41,6 +41,31 @@ test "a table whose steps another program has deleted isn't served, and can be m
   })
 }
 
+test "a base table that can't be read has no tag, and is mended only without If-Match" {
+  scenes.with_two_steps((Fleet { admin, .. }) => {
+    as_another_program("delete from base_step")
+    broken = admin.get("/models/x1/table")
+    expect broken.status() == 500 and not broken.contains("etag")
+
+    expect publish(scenes.matching(admin, "*"), "x1", [warm, hot]).status() == 500
+    expect admin.get("/models/x1/table").status() == 500
+    expect publish(admin, "x1", [warm, hot]).status() == 200
+  })
+}
+
+test "an override whose steps another program has deleted fails a search until it's withdrawn" {
+  scenes.with_two_steps((Fleet { ann, .. }) => {
+    agent = agent_with(scenes.add_key(ann, "oslo"))
+    _ = override(ann, "oslo", "x1", `{"hot":{"ceiling":1500}}`)
+    as_another_program("delete from override_step")
+    expect steps_in(agent.get("/agent/tables/x1")) == [warm, hot]
+    expect ann.get("/tables").status() == 500
+
+    expect ann.delete("/sites/oslo/overrides/x1").status() == 204
+    expect ann.get("/tables").int_at("total") == 1
+  })
+}
+
 test "a table that another program has broken isn't shown, and other sites can't tell" {
   with_four_tables((Fleet { ann, bo, .. }) => {
     path = each("/tables", "/steps")

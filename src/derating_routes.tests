@@ -98,16 +98,16 @@ test "a derating that makes no sense is refused, and the last one stays" {
   })
 }
 
-// Leaves Oslo with room for one more.
-fn nearly_fill_oslo() {
+fn add_deratings_at_oslo(count: Int) {
   scenes.as_another_program("""
-    insert into derating (site, name, earlier) select 'oslo', 'copy' || n, 1 from generate_series(1, 98) n
+    insert into derating (site, name, earlier)
+    select 'oslo', 'copy' || n, 1 from generate_series(1, {count}) n
     """)
 }
 
 test "a site that has 100 deratings can replace one, but not add one" {
   with_hot_room((Fleet { ann, bo, .. }) => {
-    nearly_fill_oslo()
+    add_deratings_at_oslo(98)
     expect derate(ann, "oslo", "last", `{"earlier":1}`).status() == 200
     refused = derate(ann, "oslo", "another", `{"earlier":1}`)
     expect refused.status() == 409 and refused.text_at("code") == "too_many_deratings"
@@ -120,13 +120,23 @@ test "a site that has 100 deratings can replace one, but not add one" {
   })
 }
 
+test "a new derating at a full site gets its 400, 412 or 422 before the 409" {
+  scenes.with_two_steps((Fleet { ann, .. }) => {
+    add_deratings_at_oslo(100)
+    expect derate(ann, "oslo", "new", `{}`).status() == 400
+    expect derate(ann, "oslo", "new", `{"percent":90,"models":["x9"]}`).status() == 422
+    expect derate(scenes.matching(ann, "*"), "oslo", "new", `{"percent":90}`).status() == 412
+    expect derate(ann, "oslo", "new", `{"percent":90}`).status() == 409
+  })
+}
+
 test "of two deratings that arrive at once for a site's last place, just one is saved" {
   set_time_limit(2m)
   scenes.with_server(() => {
     admin = scenes.log_in("admin")
     _ = admin.put("/sites/oslo", "")
     _ = derate(admin, "oslo", "room", `{"earlier":1}`)
-    nearly_fill_oslo()
+    add_deratings_at_oslo(98)
     statuses = simulate(only: [], () => {
       tasks.map_index(2, n => derate(admin, "oslo", "new{n}", `{"earlier":1}`).status())
     })

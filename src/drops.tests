@@ -164,6 +164,20 @@ test "an override stays while it names a step, even one with no values" {
   })
 }
 
+test "a step with no values counts as overridden, and has to stay in the base table until it's dropped" {
+  scenes.with_two_steps((Fleet { admin, ann, .. }) => {
+    expect override(ann, "oslo", "x1", `{"hot":{}}`).status() == 200
+    found = search(ann, "/steps", "overridden")
+    expect found.int_at("total") == 1
+    expect found.text_at("items.0.name") == "hot" and found.int_at("items.0.ceiling") == 2000
+
+    refused = scenes.publish(admin, "x1", [warm])
+    expect refused.status() == 409 and refused.text_at("problem") == "unknown_step"
+    expect scenes.drop_step(ann, "oslo", "x1", "hot").status() == 200
+    expect scenes.publish(admin, "x1", [warm]).status() == 200
+  })
+}
+
 test "a step that the others need can't be dropped, even if a derating would hide the harm" {
   with_steps_to_drop((Fleet { ann, .. }) => {
     _ = scenes.derate(ann, "oslo", "room", `{"at_most":500}`)

@@ -51,6 +51,16 @@ test "a search that couldn't be run isn't saved" {
   })
 }
 
+test "a saved search that's over the limits stays in the list, and gets 400 when it's run" {
+  with_fleet((Fleet { ann, .. }) => {
+    _ = ann.put("/searches/mine", `{"subject":"tables"}`)
+    scenes.as_another_program(`update saved_search set "filter" = 'steps.trip < steps.release'`)
+    expect ann.get("/searches").text_at("items.0.filter") == "steps.trip < steps.release"
+    expect ann.get("/searches/mine/results").status() == 400
+    expect ann.delete("/searches/mine").status() == 204
+  })
+}
+
 test "someone who is at the quota can replace a search, but not add one" {
   with_fleet((Fleet { ann, .. }) => {
     _ = ann.put("/searches/mine", overridden)

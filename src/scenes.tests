@@ -104,6 +104,11 @@ pub fn agent_with(added: Reply) -> TestClient {
   as_user("agent").with_header("authorization", "Bearer {added.text_at("key")}")
 }
 
+// Returns the person, who'll send `tags` in If-Match.
+pub fn matching(person: TestClient, tags: Str) -> TestClient {
+  person.with_header("if-match", tags)
+}
+
 // Fetches the table again, with the ETag of an earlier reply.
 pub fn poll(agent: TestClient, model: Str, earlier: Reply) -> Reply {
   agent.with_header("if-none-match", earlier.header("etag")).get("/agent/tables/{model}")
@@ -127,13 +132,20 @@ pub fn tables_found(reply: Reply) -> Text {
   found.map(each => "{each.model}:{each.site else "base"}").join(" ")
 }
 
-// The fleet, but x1 has just warm and hot, and there's a model x2. Oslo has the derating `room`.
-pub fn with_hot_room(scene: fn(Fleet)) {
+// The fleet, but x1 has just warm and hot, and there's a model x2 that has no base table.
+pub fn with_two_steps(scene: fn(Fleet)) {
   with_fleet(fleet => {
-    only = Step { name: "only", trip: 900, release: 880, ceiling: 1999 }
-    _ = fleet.admin.put("/models/x2", "")
-    expect publish(fleet.admin, "x2", [only], margin: 20).status() == 200
     expect publish(fleet.mo, "x1", [warm, hot]).status() == 200
+    expect fleet.admin.put("/models/x2", "").status() == 204
+    scene(fleet)
+  })
+}
+
+// Like `with_two_steps`, but x2 has a table of one step, and Oslo has the derating `room`.
+pub fn with_hot_room(scene: fn(Fleet)) {
+  with_two_steps(fleet => {
+    only = Step { name: "only", trip: 900, release: 880, ceiling: 1999 }
+    expect publish(fleet.admin, "x2", [only], margin: 20).status() == 200
     expect derate(fleet.ann, "oslo", "room", `{"earlier":50,"percent":90}`).status() == 200
     scene(fleet)
   })

@@ -4,15 +4,13 @@ import random
 import tasks
 import server/scenarios { Reply, TestClient }
 import ./samples { critical, hot, warm }
-import ./scenes { Fleet, derate, override, publish, steps_in }
+import ./scenes { Fleet, derate, matching, override, publish, steps_in }
 import ./throttle { Step }
 
 with scenarios
 
 const at_oslo: Str = "/sites/oslo/overrides/x1"
 const room: Str = "/sites/oslo/deratings/room"
-
-fn matching(person: TestClient, tags: Str) -> TestClient { person.with_header("if-match", tags) }
 
 // Returns the person, who'll send the tag that they've just read.
 fn having_read(person: TestClient, path: Str) -> TestClient {
@@ -51,6 +49,32 @@ test "a base table or a derating is changed with its current tag, and not with a
     expect having_read(admin, room).put(room, `{"percent":50}`).status() == 200
     expect having_read(admin, room).delete(room).status() == 204
     expect override(matching(admin, "*"), "oslo", "x2", `{"only":{"ceiling":900}}`).status() == 412
+  })
+}
+
+test "a change's 400 comes before its 412, and its 412 before a 422 or a PUT's 404" {
+  scenes.with_two_steps((Fleet { ann, .. }) => {
+    stale = matching(ann, `"stale"`)
+    expect override(stale, "oslo", "x1", `{"hot":{"ceiling":0}}`).status() == 400
+    expect override(stale, "oslo", "x1", `{"hot":{"ceiling":3100}}`).status() == 412
+    expect override(ann, "oslo", "x1", `{"hot":{"ceiling":3100}}`).status() == 422
+
+    expect stale.put(room, `{}`).status() == 400
+    expect stale.put(room, `{"percent":90,"models":["x9"]}`).status() == 412
+
+    expect override(matching(ann, "*"), "oslo", "x2", `{"hot":{"ceiling":1500}}`).status() == 412
+    expect override(ann, "oslo", "x2", `{"hot":{"ceiling":1500}}`).status() == 404
+  })
+}
+
+test "an If-Match of over 2 KB matches nothing, even if it lists the current tag" {
+  scenes.with_two_steps((Fleet { ann, .. }) => {
+    _ = override(ann, "oslo", "x1", `{"hot":{"ceiling":1500}}`)
+    tag = ann.get(at_oslo).header("etag")
+    for (others, status) in [(300, 412), (100, 200)] {
+      sender = matching(ann, tag + `, "other"`.repeat(others))
+      expect override(sender, "oslo", "x1", `{"hot":{"ceiling":1400}}`).status() == status
+    }
   })
 }
 

@@ -39,6 +39,19 @@ test "a new password ends the old sessions, and logging out ends the new one" {
   })
 }
 
+test "a 21st login ends the oldest session, but not a key that it made" {
+  scenes.with_fleet(fleet => {
+    agent = scenes.agent_with(scenes.add_key(fleet.ann, "oslo"))
+    var later = List.filled_by(19, _ => scenes.log_in("ann"))
+    expect fleet.ann.get("/sites").status() == 200
+
+    later.push(scenes.log_in("ann"))
+    expect fleet.ann.get("/sites").status() == 401
+    for session in later { expect session.get("/sites").status() == 200 }
+    expect agent.get("/agent/tables/x1").status() == 200
+  })
+}
+
 // These are the steps that README.md gives.
 test "an admin is removed in the database, and stays removed" {
   scenes.with_fleet(fleet => {
