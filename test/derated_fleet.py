@@ -1,11 +1,9 @@
 #!/usr/bin/env python3
 """Times searches of SITES derated sites, with 40 models of eight steps, and checks what they find."""
 import os
-import time
 
 import fleet
-from fleet import search
-from harness import WIDEST, server
+from harness import WIDEST, search, server, timed
 
 SITE_COUNT = int(os.environ.get("SITES", 200))
 
@@ -31,9 +29,8 @@ def search_as(person, site_count):
 
 with server() as admin:
     fleet.add_models(admin)
-    start = time.monotonic()
-    fleet.add_sites(admin, range(SITE_COUNT))
-    print(f"{time.monotonic() - start:6.2f} s  derate {SITE_COUNT} sites", flush=True)
+    with timed(f"derate {SITE_COUNT} sites"):
+        fleet.add_sites(admin, range(SITE_COUNT))
 
     print("The admin, who sees every site:")
     search_as(admin, SITE_COUNT)

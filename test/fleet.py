@@ -1,11 +1,8 @@
 """Loads the fleet that README.md times: 40 models of eight steps, at derated sites."""
-import os
 import subprocess
-import time
 from concurrent.futures import ThreadPoolExecutor
-from urllib.parse import urlencode
 
-from harness import PASSWORD, log_in
+from harness import PSQL
 
 MODELS = [f"m{n:02}" for n in range(40)]
 STEPS = [
@@ -20,8 +17,7 @@ def site_name(number):
 
 def add_models(admin):
     for model in MODELS:
-        admin.ok("PUT", f"/models/{model}")
-        admin.ok("PUT", f"/models/{model}/table", {"margin": 50, "steps": STEPS})
+        admin.add_model(model, STEPS)
 
 
 def add_sites(admin, numbers):
@@ -38,16 +34,15 @@ def add_sites(admin, numbers):
 
 def add_operator(admin, name, site_count):
     """Returns a new user who manages the first so many sites."""
-    admin.ok("POST", "/users", {"name": name, "password": PASSWORD})
+    operator = admin.add_user(name)
     for number in range(site_count):
         admin.ok("PUT", f"/sites/{site_name(number)}/operators/{name}")
-    return log_in(admin.port, name)
+    return operator
 
 
 def on_every_table(command):
     each = f"select format('{command}', tablename) from pg_tables where schemaname = current_schema() \\gexec"
-    psql = ["psql", "-Xq", "-v", "ON_ERROR_STOP=1", os.environ["DATABASE_URL"]]
-    subprocess.run(psql, input=each, text=True, check=True)
+    subprocess.run(PSQL, input=each, text=True, check=True)
 
 
 def hold_statistics():
@@ -57,13 +52,3 @@ def hold_statistics():
 
 def gather_statistics():
     on_every_table("vacuum analyze %I")
-
-
-def search(person, path, total, within=30, **query):
-    start = time.monotonic()
-    found = person.ok("GET", f"{path}?{urlencode(query)}")
-    seconds = time.monotonic() - start
-    print(f"{seconds:6.2f} s  {path} {str(query)[:100]}", flush=True)
-    assert found["total"] == total, (path, query, found["total"])
-    assert seconds < within, f"{seconds:.0f} s for {query}"
-    return found

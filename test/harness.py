@@ -1,13 +1,18 @@
-"""Starts the built server for the scripts beside this file, and calls it."""
+"""Starts the built server for the scripts beside this file, calls it and times it."""
 import contextlib
 import json
+import math
 import os
 import subprocess
 import time
 import urllib.error
 import urllib.request
+from types import SimpleNamespace
+from urllib.parse import urlencode
 
 PASSWORD = "a password for the scripts"
+WARM = {"name": "warm", "trip": 700, "release": 650, "ceiling": 3000}
+PSQL = ["psql", "-XAtq", "-v", "ON_ERROR_STOP=1", os.environ["DATABASE_URL"]]
 
 # A filter for /tables that mentions `steps` as often as it may, with nearly as many conditions.
 WIDEST = " or ".join(
@@ -48,6 +53,16 @@ class Client:
         assert 200 <= status < 300, (method, path, status, reply)
         return reply
 
+    def add_model(self, model, steps, margin=50):
+        """Registers the model, and publishes its base table."""
+        self.ok("PUT", f"/models/{model}")
+        self.ok("PUT", f"/models/{model}/table", {"margin": margin, "steps": steps})
+
+    def add_user(self, name):
+        """Returns the new user, logged in."""
+        self.ok("POST", "/users", {"name": name, "password": PASSWORD})
+        return log_in(self.port, name)
+
     def add_agent(self, site):
         added = self.ok("POST", f"/sites/{site}/keys", {"label": "script", "password": PASSWORD})
         return Client(self.port, added["key"])
@@ -80,3 +95,21 @@ def log_in(port, name="admin"):
         except urllib.error.URLError:
             assert time.monotonic() < deadline, "the server didn't start"
             time.sleep(0.1)
+
+
+@contextlib.contextmanager
+def timed(what, within=math.inf):
+    """Prints how long the block took, which has to be under `within` seconds. What it yields then has `seconds`."""
+    taken, start = SimpleNamespace(), time.monotonic()
+    yield taken
+    taken.seconds = time.monotonic() - start
+    print(f"{taken.seconds:6.2f} s  {what[:110]}", flush=True)
+    assert taken.seconds < within, f"{taken.seconds:.1f} s for {what}"
+
+
+def search(person, path, total, within=30, **query):
+    """Times a search, checks its total, and returns its page."""
+    with timed(f"{path} {query}", within):
+        found = person.ok("GET", f"{path}?{urlencode(query)}")
+    assert found["total"] == total, (path, query, found["total"])
+    return found

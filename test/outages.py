@@ -10,7 +10,7 @@ import time
 from concurrent.futures import ThreadPoolExecutor
 from urllib.parse import urlsplit
 
-from harness import Client, server
+from harness import Client, server, timed
 
 DATABASE = urlsplit(os.environ["DATABASE_URL"])
 
@@ -75,9 +75,7 @@ def health(port):
     """Asks several times at once, as a load balancer's probes might."""
     def ask(turn):
         time.sleep(0.3 * turn)
-        start = time.monotonic()
-        with Client(port).send("GET", "/healthz") as reply:
-            assert time.monotonic() - start < 5, f"/healthz took {time.monotonic() - start:.1f} s"
+        with timed("/healthz", within=5), Client(port).send("GET", "/healthz") as reply:
             return reply.status
 
     with ThreadPoolExecutor(4) as pool:

@@ -8,7 +8,7 @@ import random
 from types import SimpleNamespace as Row
 
 import fleet
-from harness import server
+from harness import search, server
 
 SEARCH_COUNT = int(os.environ.get("SEARCHES", 20))
 rng = random.Random(int(os.environ.get("SEED", 1)))
@@ -138,9 +138,9 @@ def try_search(person, tables):
     order = [rng.choice(["", "-"]) + field for field in order]
     sort(expected, order, key)
     query = {"filter": text, "sort": ",".join(order)}
-    found = fleet.search(person, path, len(expected), within=10, **query)
+    found = search(person, path, len(expected), within=10, **query)
     if "next" in found and rng.random() < 0.3:
-        found["items"] += fleet.search(person, path, len(expected), within=10, **query, after=found["next"])["items"]
+        found["items"] += search(person, path, len(expected), within=10, **query, after=found["next"])["items"]
 
     names = [(each["model"], each["site"], each.get("name")) for each in found["items"]]
     wanted = expected[:max(100, len(names))]

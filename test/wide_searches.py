@@ -1,10 +1,9 @@
 #!/usr/bin/env python3
 """Checks that no search waits for Postgres to compile it, however costly the planner thinks it is."""
 import os
-import time
-from urllib.parse import quote, urlencode
+from urllib.parse import quote
 
-from harness import WIDEST, server
+from harness import WARM, WIDEST, search, server
 
 # This has Postgres treat all but the simplest statements as it does those on a large fleet.
 eager = " ".join(f"-c jit{stage}_above_cost=25" for stage in ["", "_inline", "_optimize"])
@@ -18,15 +17,8 @@ SEARCHES = [
 ]
 
 with server() as admin:
-    admin.ok("PUT", "/models/x1")
-    warm = {"name": "warm", "trip": 700, "release": 650, "ceiling": 3000}
-    admin.ok("PUT", "/models/x1/table", {"margin": 50, "steps": [warm]})
-
+    admin.add_model("x1", [WARM])
     for subject, query in SEARCHES:
         admin.ok("PUT", "/searches/wide", {"subject": subject, **query})
-        for path in [f"/{subject}?{urlencode(query)}", "/searches/wide/results"]:
-            start = time.monotonic()
-            assert admin.ok("GET", path)["total"] == 1
-            seconds = time.monotonic() - start
-            print(f"{seconds:6.2f} s  {path[:80]}", flush=True)
-            assert seconds < 3, f"one step took {seconds:.0f} s to search"
+        search(admin, f"/{subject}", 1, within=3, **query)
+        search(admin, "/searches/wide/results", 1, within=3)
