@@ -113,3 +113,12 @@ def search(person, path, total, within=30, **query):
         found = person.ok("GET", f"{path}?{urlencode(query)}")
     assert found["total"] == total, (path, query, found["total"])
     return found
+
+
+@contextlib.contextmanager
+def operators_held_up():
+    """Makes operators' searches slow, by locking who manages what. The admin's don't read that."""
+    with subprocess.Popen(PSQL, stdin=subprocess.PIPE, stdout=subprocess.PIPE, text=True) as psql:
+        print("begin; lock table site_operator; select 'locked';", file=psql.stdin, flush=True)
+        assert psql.stdout.readline() == "locked\n"
+        yield

@@ -1,7 +1,5 @@
 #!/usr/bin/env python3
-"""Checks that /healthz says whether a copy can serve, whichever way its database goes away.
-
-Each way is tried on a copy of its own, which reaches the database through a relay."""
+"""Checks that /healthz says whether a copy can serve, when its database goes away and when it's only busy."""
 import contextlib
 import os
 import socket
@@ -10,7 +8,7 @@ import time
 from concurrent.futures import ThreadPoolExecutor
 from urllib.parse import urlsplit
 
-from harness import Client, server, timed
+from harness import WARM, Client, operators_held_up, server, timed
 
 DATABASE = urlsplit(os.environ["DATABASE_URL"])
 
@@ -82,7 +80,8 @@ def health(port):
         return set(pool.map(ask, range(4)))
 
 
-def try_outage(copy, outage):
+def check_outage(copy, outage):
+    """Each outage has a copy of its own, which reaches the database through a relay."""
     relay = Relay()
     with server(copy, DATABASE_URL=relay.url()) as admin:
         # This leaves the pool full of connections for the outage to spoil.
@@ -99,5 +98,25 @@ def try_outage(copy, outage):
         admin.ok("GET", "/tables")
 
 
-with ThreadPoolExecutor(3) as pool:
-    list(pool.map(try_outage, range(3), [Relay.refusing, Relay.frozen, Relay.failing_over]))
+def check_among_slow_searches():
+    """Two people's take every turn to search, for longer than a silent database may go unnoticed."""
+    with server() as admin:
+        admin.add_model("x1", [WARM])
+        people = [admin.add_user("ann"), admin.add_user("bob")]
+        with ThreadPoolExecutor(41) as pool, operators_held_up():
+            slow = [pool.submit(people[n % 2].ok, "GET", "/tables") for n in range(40)]
+            time.sleep(0.5)
+            slow.append(pool.submit(admin.ok, "GET", "/tables"))
+            for _ in range(7):
+                with Client(admin.port).send("GET", "/healthz") as reply:
+                    assert reply.status == 200
+                time.sleep(1)
+            assert not any(each.done() for each in slow)
+
+        assert [each.result()["total"] for each in slow] == [1] * 41
+
+
+with ThreadPoolExecutor(3) as outages:
+    list(outages.map(check_outage, range(3), [Relay.refusing, Relay.frozen, Relay.failing_over]))
+
+check_among_slow_searches()
