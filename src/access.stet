@@ -11,6 +11,7 @@ import server/members_sql
 import server/tables
 import server/verbs
 import ./database { accounts }
+import ./derating { Derating }
 import ./names { Name }
 import ./throttle { Change }
 
@@ -167,43 +168,6 @@ pub fn visible_changes(person: Person) -> sql.Rows<ChangedStep> {
   "select * from {visible_overrides(person)} join {OverrideSteps.rows()} using (model, site)"
 }
 
-pub data MergedStep is sql.Row {
-  model: Text,
-  site: Text,
-  margin: Int,
-  name: Text,
-  trip: Int,
-  release: Int,
-  ceiling: Int,
-  overridden: Bool,
-}
-
-// The visible overrides that no derating covers.
-pub fn visible_plain_overrides(person: Person) -> sql.Rows<Overrides> {
-  visible_overrides(person).where("""
-    not exists (
-      select 1 from {visible_derated_models(person)}
-      where derated_model.site = override.site and derated_model.model = override.model)
-    """)
-}
-
-// The steps of those overrides' tables, merged so that the database can filter and sort them.
-// The join is made here because its last table has every site's rows. Testing the site on that side
-// too made Postgres choose plans that were dozens of times slower.
-pub fn visible_merged_steps(person: Person) -> sql.Rows<MergedStep> {
-  """
-    select model, site, margin, name,
-      coalesce(override_step.trip, base_step.trip) as trip,
-      coalesce(override_step.release, base_step.release) as release,
-      coalesce(override_step.ceiling, base_step.ceiling) as ceiling,
-      override_step.name is not null as overridden
-    from {visible_plain_overrides(person)}
-    join {base_tables()} using (model)
-    join {base_steps()} using (model)
-    left join {OverrideSteps.rows()} using (model, site, name)
-    """
-}
-
 pub fn Operator.override_steps(self) -> sql.Rows<OverrideSteps> {
   OverrideSteps.rows().read_only().where("site = {@site}")
 }
@@ -243,17 +207,44 @@ pub fn visible_derated_models(person: Person) -> sql.Rows<DeratedModels> {
   at_managed_sites(DeratedModels.rows().read_only(), person)
 }
 
-// The steps of each visible derated table, merged as above and then derated. `least` skips a null.
-pub fn visible_derated_steps(person: Person) -> sql.Rows<MergedStep> {
+// ## The steps of sites' tables
+// Only `visible_overrides` and `visible_derated_models` give out the rows that these functions
+// take, so a caller gets the steps of just the tables that they may see.
+
+data SiteTable is sql.Row { model: Name, site: Name, strictest: Derating }
+
+// A base step, beside what one site's override and deratings do to it.
+pub data SiteStep is sql.Row {
+  table: SiteTable,
+  margin: Int,
+  name: Name,
+  base_trip: Int,
+  base_release: Int,
+  base_ceiling: Int,
+  overridden: Bool,
+  change: Change,
+}
+
+pub fn steps_of_overrides(overrides: sql.Rows<Overrides>) -> sql.Rows<SiteStep> {
+  steps_of("""
+    select model, site, null::integer as earlier, null::integer as percent, null::integer as at_most
+    from {overrides}
+    """)
+}
+
+pub fn steps_of_derated_models(derated: sql.Rows<DeratedModels>) -> sql.Rows<SiteStep> {
+  steps_of("select model, site, earlier, percent, at_most from {derated}")
+}
+
+// The join is made here because its last table has every site's rows. Testing the site on that side
+// too made Postgres choose plans that were dozens of times slower.
+fn steps_of(site_tables: sql.Rows<SiteTable>) -> sql.Rows<SiteStep> {
   """
-    select model, site, margin, name,
-      coalesce(override_step.trip, base_step.trip) - coalesce(earlier, 0) as trip,
-      coalesce(override_step.release, base_step.release) - coalesce(earlier, 0) as release,
-      least(at_most, greatest(1,
-        coalesce(override_step.ceiling, base_step.ceiling)::bigint * coalesce(percent, 100) / 100
-      ))::integer as ceiling,
-      override_step.name is not null as overridden
-    from {visible_derated_models(person)}
+    select model, site, earlier, percent, at_most, margin, name,
+      base_step.trip as base_trip, base_step.release as base_release, base_step.ceiling as base_ceiling,
+      override_step.name is not null as overridden,
+      override_step.trip, override_step.release, override_step.ceiling
+    from {site_tables}
     join {base_tables()} using (model)
     join {base_steps()} using (model)
     left join {OverrideSteps.rows()} using (model, site, name)

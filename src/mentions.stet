@@ -7,7 +7,7 @@ import filters { Filter, Operand, Sort }
 import sql { Row }
 import server/db_query { column }
 import ./names { Name }
-import ./search { TableRow }
+import ./search_rows { TableRow }
 import ./shown { FoundStep }
 
 // Each mention may read every step. One `steps.any(…)` can hold many conditions. A Summary has a

@@ -5,7 +5,7 @@ import server/db { Tx }
 import server/db_group
 import ./access { ChangedStep, Deratings, Operator, OverrideSteps, Owner, Person }
 import ./derating { DeratedStep, DeratedTable, Derating }
-import ./names { Name }
+import ./names { Name, site_table_id, site_table_id_sql }
 import ./refusals
 import ./shown { Sources }
 import ./stored { BaseRows, OverrideRows, SiteChange, SiteRows }
@@ -368,8 +368,8 @@ fn overrides_of(
   person: Person,
   wanted: [(Name, Name?)],
 ) -> Map<(Name, Name), Override> {
-  ids = wanted.filter_map(((model, site)) => site.map(name => "{model}@{name}"))
-  changes = access.visible_changes(person).where("model || '@' || site = any({ids})")
+  ids = wanted.filter_map(((model, site)) => site.map(name => site_table_id(model, name)))
+  changes = access.visible_changes(person).where("{site_table_id_sql} = any({ids})")
   var overrides = Map<(Name, Name), Override>()
   for row in tx.all<ChangedStep>("select * from {changes}") {
     overrides.get_or_insert((row.model, row.site), Map()).put(row.name, row.change)

@@ -14,8 +14,8 @@ import server/slots
 import server/verbs { Verbs }
 import ./access { Person }
 import ./mentions
-import ./names { Name }
 import ./registry
+import ./search_rows { TableRow }
 import ./shown { FoundStep }
 import ./table_routes { TableView }
 
@@ -33,37 +33,6 @@ fn search_steps(person: Person, search: Search, paging: Paging) -> Response {
 }
 
 // ## What's searched
-// Hidden overrides and deratings are left out of these rows, so no filter, order or count can reach
-// one. A table's id is made of names, since a serial number would tell how many others there are.
-
-pub data TableRow { id: Text, model: Name, site: Name?, margin: Int, derated: Bool }
-pub TableRow is Row
-
-fn table_rows(person: Person) -> sql.Rows<TableRow> {
-  """
-    select model as id, model, null as site, margin, false as derated from {access.base_tables()}
-    union all
-    select model || '@' || site, model, site, margin, false
-    from {access.visible_plain_overrides(person)} join {access.base_tables()} using (model)
-    union all
-    select model || '@' || site, model, site, margin, true
-    from {access.visible_derated_models(person)} join {access.base_tables()} using (model)
-    """
-}
-
-fn step_rows(person: Person) -> sql.Rows<FoundStep> {
-  """
-    select model as table_id, model, null as site, margin, name, trip, release, ceiling,
-      false as overridden, false as derated
-    from {access.base_tables()} join {access.base_steps()} using (model)
-    union all
-    select model || '@' || site, model, site, margin, name, trip, release, ceiling, overridden, false
-    from {access.visible_merged_steps(person)} merged
-    union all
-    select model || '@' || site, model, site, margin, name, trip, release, ceiling, overridden, true
-    from {access.visible_derated_steps(person)} derated
-    """
-}
 
 pub type Subject = tables | steps
 pub Subject is Json
@@ -74,7 +43,7 @@ fn describe(person: Person, subject: Subject) -> db_query.Table {
 
   match subject {
     :tables => db_query.table(
-      table_rows(person),
+      search_rows.tables(person),
       fields: [
         column("id", :text),
         column("model", :text),
@@ -86,7 +55,7 @@ fn describe(person: Person, subject: Subject) -> db_query.Table {
       relations: [db_query.relation("steps", "id", "steps", "table_id")],
     )
     :steps => db_query.table(
-      step_rows(person),
+      search_rows.steps(person),
       fields: [
         column("table_id", :text),
         column("model", :text),
@@ -160,7 +129,7 @@ fn query_for(person: Person, subject: Subject, filter: Filter, order: [Sort]) ->
     subject.name,
     split.filter,
     split.order,
-    _ => mentions.describe(table_rows(person), passing),
+    _ => mentions.describe(search_rows.tables(person), passing),
     db_query.Limits { max_terms: max_terms + mentions.max_mentions },
   )
 }
