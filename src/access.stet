@@ -101,13 +101,20 @@ fn at_managed_sites<T: sql.Named>(take rows: sql.Rows<T>, person: Person) -> sql
   rows.where("site = any(array(select site.name from {managed_sites(person)}))")
 }
 
+// Picks the same rows by a join, for statements that look up one site at a time. With
+// `at_managed_sites`, each lookup would go through the whole array. That took an operator of 500
+// sites up to ten times as long.
+fn joined_to_managed_sites<T: sql.Named>(rows: sql.Rows<T>, person: Person) -> sql.Rows<T> {
+  rows.where("site in (select site.name from {managed_sites(person)})")
+}
+
 // Returns those of the sites that the person manages.
 pub fn managed_among(edit tx: Tx, person: Person, sites: [Name]) -> Set<Name> {
   Set.of(tx.all<Name>("select name from {managed_sites(person)} where name = any({sites})"))
 }
 
 pub fn visible_operators(person: Person) -> sql.Rows<SiteOperators> {
-  SiteOperators.rows().read_only().where("site in (select site.name from {managed_sites(person)})")
+  joined_to_managed_sites(SiteOperators.rows().read_only(), person)
 }
 
 pub fn sites_for_admin(_: Staff<Text>) -> sql.Writable<Sites, sql.Everyone> { Sites.rows() }
@@ -196,7 +203,7 @@ pub fn Agent.deratings(self) -> sql.Rows<Deratings> {
 }
 
 pub fn visible_deratings(person: Person) -> sql.Rows<Deratings> {
-  Deratings.rows().read_only().where("site in (select site.name from {managed_sites(person)})")
+  joined_to_managed_sites(Deratings.rows().read_only(), person)
 }
 
 // Only the database's triggers write these.
