@@ -95,7 +95,7 @@ pub fn managed_sites(person: Person) -> sql.Rows<Sites> {
 }
 
 // Narrows rows that have a `site` to those at `managed_sites`. It isn't a join, so that a search
-// can use an index for it (see `search.restrict_plans`).
+// can use an index for it (see `search.Plans`).
 fn at_managed_sites<T: sql.Named>(take rows: sql.Rows<T>, person: Person) -> sql.Rows<T> {
   if person.staff is not none { return rows }
   rows.where("site = any(array(select site.name from {managed_sites(person)}))")

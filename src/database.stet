@@ -79,7 +79,7 @@ pub Migrations is db.Schema {
         """,
     ),
     api_keys_sql.create_table,
-    // A search joins a table to its steps by this id.
+    // A filter on a table's id uses this, and so does loading the overrides for a page of a search.
     db.step(
       "index_override_by_id",
       "create index override_by_id on override ((model || '@' || site))",

@@ -5,23 +5,44 @@
 import error
 import filters { Filter, Operand, Sort }
 import sql { Row }
-import server/db_query { column }
+import server/db_query { Query, column }
+import ./access { Person }
 import ./names { Name }
 import ./search_rows { TableRow }
 import ./shown { FoundStep }
 
 // Each mention may read every step. One `steps.any(…)` can hold many conditions. A Summary has a
 // `has_` field for each.
-pub const max_mentions = 6
+const max_mentions = 6
+
+// Returns the search's query, or none if it doesn't mention `steps`. Its names have to have been
+// checked, and it may have up to `max_terms` terms. Fails with 400 if it mentions `steps` too
+// often, or inside `steps`.
+pub fn rewrite(person: Person, filter: Filter, order: [Sort], max_terms: Size) -> Query? {
+  from constants
+
+  parts = split(filter, order)
+  if parts.of_steps.is_empty() { return none }
+  passing = parts.of_steps.map(on_step => {
+    db_query.build("steps", on_step, [], _ => search_rows.describe_steps(person)).rows<FoundStep>()
+  })
+
+  // Each mention is now a term.
+  db_query.build(
+    "tables",
+    parts.filter,
+    parts.order,
+    _ => describe_summaries(search_rows.tables(person), passing),
+    db_query.Limits { max_terms: max_terms + max_mentions },
+  )
+}
 
 // ## Taking the mentions out
 
 // `filter` and `order` use only the fields of a Summary.
-pub data Split { of_steps: List<Filter>, filter: Filter, order: List<Sort> }
+data Split { of_steps: List<Filter>, filter: Filter, order: List<Sort> }
 
-// The search's names have to have been checked. Fails with 400 if it mentions `steps` too often, or
-// inside `steps`.
-pub fn split(filter: Filter, order: [Sort]) -> Split {
+fn split(filter: Filter, order: [Sort]) -> Split {
   var of_steps = List<Filter>()
   of_tables = take_out(filter, edit of_steps)
   in_order = order.count(key => key.path.size > 1)
@@ -103,7 +124,10 @@ data Summary is Row {
 
 // Describes the tables for a split search. `passing` has the steps that pass each of its
 // `of_steps`.
-pub fn describe(tables: sql.Rows<TableRow>, passing: [sql.Rows<FoundStep>]) -> db_query.Table {
+fn describe_summaries(
+  tables: sql.Rows<TableRow>,
+  passing: [sql.Rows<FoundStep>],
+) -> db_query.Table {
   from constants
 
   summaries: sql.Rows<Summary> = """
@@ -120,12 +144,7 @@ pub fn describe(tables: sql.Rows<TableRow>, passing: [sql.Rows<FoundStep>]) -> d
     """
   db_query.table(
     summaries,
-    fields: [
-      column("id", :text),
-      column("model", :text),
-      column("site", :text),
-      column("margin", :int),
-      column("derated", :bool),
+    fields: search_rows.table_fields<Summary>() + [
       column("has_0", :bool),
       column("has_1", :bool),
       column("has_2", :bool),
@@ -149,11 +168,7 @@ pub fn describe(tables: sql.Rows<TableRow>, passing: [sql.Rows<FoundStep>]) -> d
 
 // A step that passes the filter of the numbered mention, or a table by itself.
 data Finding is Row {
-  id: Text,
-  model: Name,
-  site: Name?,
-  margin: Int,
-  derated: Bool,
+  table: TableRow,
   mention: Int,
   name: Name?,
   trip: Int?,

@@ -6,7 +6,7 @@ import format { Flat }
 import json { Json }
 import sql { Row }
 import server/db { PageRequest, Tx }
-import server/db_query { Query, column }
+import server/db_query { Query }
 import server/http { Response }
 import server/owned
 import server/row
@@ -32,49 +32,11 @@ fn search_steps(person: Person, search: Search, paging: Paging) -> Response {
   run(person, :steps, search, paging)
 }
 
-// ## What's searched
+// ## Building a search's queries
 
 pub type Subject = tables | steps
 pub Subject is Json
 pub Subject is Row
-
-fn describe(person: Person, subject: Subject) -> db_query.Table {
-  from constants
-
-  match subject {
-    :tables => db_query.table(
-      search_rows.tables(person),
-      fields: [
-        column("id", :text),
-        column("model", :text),
-        column("site", :text),
-        column("margin", :int),
-        column("derated", :bool),
-      ],
-      rule: filters.everything(),
-      relations: [db_query.relation("steps", "id", "steps", "table_id")],
-    )
-    :steps => db_query.table(
-      search_rows.steps(person),
-      fields: [
-        column("table_id", :text),
-        column("model", :text),
-        column("site", :text),
-        column("margin", :int),
-        column("name", :text),
-        column("trip", :int),
-        column("release", :int),
-        column("ceiling", :int),
-        column("overridden", :bool),
-        column("derated", :bool),
-      ],
-      rule: filters.everything(),
-      key: ["table_id", "name"],
-    )
-  }
-}
-
-// ## Running a search
 
 pub data Search is http.Query { filter: Text = "", sort: Text = "" }
 
@@ -97,40 +59,31 @@ fn build(person: Person, subject: Subject, search: Search) -> Queries {
     filters.parse_sort(search.sort)
   }
 
+  // This comes first, since only a search that has been checked can be rewritten.
+  checked = as_written(person, subject, filter, order)
   Queries {
-    page: query_for(person, subject, filter, order),
-    count: query_for(person, subject, filter, []),
+    page: mentions.rewrite(person, filter, order, max_terms) else checked,
+    count: mentions.rewrite(person, filter, [], max_terms)
+      else as_written(person, subject, filter, []),
   }
 }
 
 const max_terms = 500
 
-fn query_for(person: Person, subject: Subject, filter: Filter, order: [Sort]) -> Query {
+// Fails with 400 if the search has an unknown name or is too large. The library may count one
+// mention of `steps` as several relations, so src/mentions.stet limits those.
+fn as_written(person: Person, subject: Subject, filter: Filter, order: [Sort]) -> Query {
   from constants
 
-  // This checks the search's names and its size, but it's run only if it doesn't mention `steps`.
-  // The library may count one mention as several relations, so `split` limits those.
-  as_written = db_query.build(
+  db_query.build(
     subject.name,
     filter,
     order,
-    name => describe(person, error.found(Subject.from_name(name))),
+    name => match error.found(Subject.from_name(name)) {
+      :tables => search_rows.describe_tables(person)
+      :steps => search_rows.describe_steps(person)
+    },
     db_query.Limits { max_terms, max_relations: max_terms },
-  )
-
-  split = mentions.split(filter, order)
-  if split.of_steps.is_empty() { return as_written }
-  passing = split.of_steps.map(of_step => {
-    db_query.build("steps", of_step, [], _ => describe(person, :steps)).rows<FoundStep>()
-  })
-
-  // Each mention is now a term.
-  db_query.build(
-    subject.name,
-    split.filter,
-    split.order,
-    _ => mentions.describe(search_rows.tables(person), passing),
-    db_query.Limits { max_terms: max_terms + mentions.max_mentions },
   )
 }
 
@@ -148,6 +101,8 @@ fn usual_order(subject: Subject) -> List<Sort> {
 pub fn validate(person: Person, subject: Subject, search: Search) {
   _ = build(person, subject, search)
 }
+
+// ## Running a search
 
 // A search may hold a database connection for seconds. Only a few run at once, so that there are
 // always some left for the agents, and no one person gets all of those turns.
@@ -187,21 +142,28 @@ fn read_page<R: Row + Owned>(edit tx: Tx, queries: Queries, wanted: PageRequest)
     any Query.page_in<R>(_, _, _, _) returned page { identical(result.items, page.items) }
   }
 
-  restrict_plans(edit tx, "off")
+  allow_plans(edit tx, :hashing_only)
   page = queries.page.page_in<R>(edit tx, wanted)
   total = row.required(tx.one<Int>(queries.count.select_count()))
 
   // The check of a page looks up just its own rows, which nested loops suit.
-  restrict_plans(edit tx, none)
+  allow_plans(edit tx, :usual)
   Results { items: page.items, next: page.next, total }
 }
 
-// With "off", Postgres joins and groups by hashing, which reads each row once however wrong it is
-// about their number, and finds an operator's sites by an index. Its other plans can take hundreds
-// of times as long. With none, it goes back to its defaults.
-fn restrict_plans(edit tx: Tx, others: Str?) {
+// With `hashing_only`, Postgres joins and groups by hashing, which reads each row once however
+// wrong it is about their number, and finds an operator's sites by an index. Its usual plans can
+// take hundreds of times as long.
+type Plans = hashing_only | usual
+
+fn allow_plans(edit tx: Tx, plans: Plans) {
+  value: Str? = match plans {
+    :hashing_only => "off"
+    :usual => none  // A null puts a setting back to its default.
+  }
+
   _ = tx.all<Text>("""
-    select set_config(setting, {others}, true)
+    select set_config(setting, {value}, true)
     from unnest(array['enable_nestloop', 'enable_mergejoin', 'enable_sort', 'enable_seqscan']) setting
     """)
 }

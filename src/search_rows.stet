@@ -1,11 +1,15 @@
 // The tables and steps that a search goes through, merged and derated in SQL so that the database
 // can filter and sort them. src/access.stet has left out hidden overrides and deratings, so no
 // filter, order or count can reach one. src/shown.stet checks each page without using any of this.
+import filters
 import sql { Row }
+import server/db_query { FieldOf, column }
 import ./access { Overrides, Person, SiteStep }
 import ./derating { Derating }
 import ./names { Name, site_table_id_sql }
 import ./shown { FoundStep }
+
+// ## Rows
 
 pub data TableRow { id: Text, model: Name, site: Name?, margin: Int, derated: Bool }
 pub TableRow is Row
@@ -82,4 +86,51 @@ fn derate(merged: sql.Rows<WorkedStep>) -> sql.Rows<WorkedStep> {
       least(at_most, greatest(1, ceiling::bigint * coalesce(percent, 100) / 100))::integer as ceiling
     from {merged}
     """
+}
+
+// ## The fields that a search may name
+
+// T is a TableRow, or has one.
+pub fn table_fields<T: sql.Named>() -> List<FieldOf<T>> {
+  [
+    column("id", :text),
+    column("model", :text),
+    column("site", :text),
+    column("margin", :int),
+    column("derated", :bool),
+  ]
+}
+
+// The relation is there only to check a search by. src/mentions.stet runs any that uses it.
+pub fn describe_tables(person: Person) -> db_query.Table {
+  from constants
+
+  db_query.table(
+    tables(person),
+    fields: table_fields<TableRow>(),
+    rule: filters.everything(),
+    relations: [db_query.relation("steps", "id", "steps", "table_id")],
+  )
+}
+
+pub fn describe_steps(person: Person) -> db_query.Table {
+  from constants
+
+  db_query.table(
+    steps(person),
+    fields: [
+      column("table_id", :text),
+      column("model", :text),
+      column("site", :text),
+      column("margin", :int),
+      column("name", :text),
+      column("trip", :int),
+      column("release", :int),
+      column("ceiling", :int),
+      column("overridden", :bool),
+      column("derated", :bool),
+    ],
+    rule: filters.everything(),
+    key: ["table_id", "name"],
+  )
 }
