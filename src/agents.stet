@@ -10,8 +10,8 @@ import server/members
 import server/verbs { Verbs }
 import ./access { Agent, Operator }
 import ./database { accounts }
+import ./fetching
 import ./names { Name }
-import ./registry
 import ./table_routes
 
 pub fn add_routes(edit router: http.Router<Text>) {
@@ -67,9 +67,9 @@ fn fetch_table(caller: SignedIn<Text>, request: Request, model: Name) -> Respons
   // An agent is sent the model's merged table after its deratings, or nothing.
   claim before http.json(_, body) {
     any Agent.of(_) returned agent {
-      any registry.merged_table(_, _, asked) returned merged {
-        asked == model and any registry.derated(_, _, _, _) returned sent {
-          registry.is_derated_as_read(sent.margin, sent.steps, model, merged)
+      any fetching.merged_table(_, _, asked) returned merged {
+        asked == model and any fetching.derated(_, _, _, _) returned sent {
+          fetching.is_derated_as_read(sent.margin, sent.steps, model, merged)
             and body == json.encode(table_routes.view(model, agent.site, sent))
         }
       }
@@ -78,8 +78,8 @@ fn fetch_table(caller: SignedIn<Text>, request: Request, model: Name) -> Respons
 
   agent = Agent.of(caller)
   derated = db.snapshot(tx => {
-    merged = registry.merged_table(edit tx, agent.override_steps(), model)
-    registry.derated(edit tx, agent.deratings(), model, merged)
+    merged = fetching.merged_table(edit tx, agent.override_steps(), model)
+    fetching.derated(edit tx, agent.deratings(), model, merged)
   })
 
   var response = http.json(200, json.encode(table_routes.view(model, agent.site, derated)))

@@ -1,15 +1,12 @@
-// Saves and loads tables. This is the only module that writes them.
+// Saves base tables and overrides. This is the only module that writes them.
 import error
-import sql { Row }
 import server/db { Tx }
 import server/db_group
-import ./access { ChangedStep, Deratings, Operator, OverrideSteps, Owner, Person }
-import ./derating { DeratedStep, DeratedTable, Derating }
-import ./names { Name, site_table_id, site_table_id_sql }
+import ./access { Operator, Owner, Person }
+import ./names { Name }
 import ./refusals
-import ./shown { Sources }
-import ./stored { BaseRows, OverrideRows, SiteChange, SiteRows }
-import ./throttle { Change, Margin, Misfit, Override, Step, Table }
+import ./stored { BaseRows, OverrideRows, SiteChange, SiteRows, damaged }
+import ./throttle { Misfit, Override, Table }
 
 // ## Base tables
 
@@ -119,20 +116,6 @@ fn refusal_for(edit tx: Tx, person: Person, misfits: [Misfit]) -> error.Error {
     misfits,
     access.managed_among(edit tx, person, misfits.map(each => each.site)),
   )
-}
-
-// Fails with 404 if the model has none.
-pub fn base_table(edit tx: Tx, model: Name) -> Table {
-  margin =
-    error.found(tx.one<Margin>("select margin from {access.base_tables()} where model = {model}"))
-  steps = tx.all<Step>("select * from {access.base_steps()} where model = {model} order by trip")
-  stored_table(model, margin, steps)
-}
-
-// Fails with 500 if what was read doesn't make a table.
-fn stored_table(model: Name, margin: Margin, take steps: List<Step>) -> Table {
-  if steps.is_empty() { fail damaged(model) }
-  Table(margin, steps) catch _ { fail damaged(model) }
 }
 
 // ## Overrides
@@ -269,141 +252,4 @@ fn keep_rules<T: Owned>(
   claim if succeeds { rows.override.steps.is_empty() or rows.are_sound() }
 
   change(edit rows)
-}
-
-data NamedChange is Row { name: Name, change: Change }
-
-// `at_site` has one site's rows. The result is empty if it has no override for the model.
-pub fn override(edit tx: Tx, at_site: sql.Rows<OverrideSteps>, model: Name) -> Override {
-  rows = tx.all<NamedChange>("select * from {at_site} where model = {model} order by name")
-  Map.of(rows, row => (row.name, row.change))
-}
-
-// Returns the site's table before any deratings. Fails with 404 if the model has no base table.
-pub fn merged_table(edit tx: Tx, at_site: sql.Rows<OverrideSteps>, model: Name) -> Table {
-  claim before base_table(_, asked) { asked == model }
-  claim before override(_, _, asked) { asked == model }
-  claim if succeeds {
-    any base_table(_, _) returned base {
-      any override(_, _, _) returned changes {
-        result.margin == base.margin and result.steps == throttle.overlaid(base, changes)
-      }
-    }
-  }
-
-  base = base_table(edit tx, model)
-  changes = override(edit tx, at_site, model)
-  throttle.merge(base, changes) catch _ { fail damaged(model) }
-}
-
-// ## Deratings
-
-// Returns the table that the site's machines use. `at_site` has that site's rows.
-pub fn derated(
-  edit tx: Tx,
-  at_site: sql.Rows<Deratings>,
-  model: Name,
-  merged: Table,
-) -> DeratedTable {
-  claim if succeeds {
-    is_derated_as_read(result.margin, result.steps, model, merged)
-  }
-
-  derating.derate(merged, deratings_of(edit tx, at_site, model))
-}
-
-// Whether this is `merged` after the deratings that were read for the model.
-pub spec fn is_derated_as_read(
-  margin: Int,
-  steps: [DeratedStep],
-  model: Name,
-  merged: Table,
-) -> Bool {
-  margin == merged.margin and any deratings_of(_, _, asked) returned deratings {
-    asked == model and derating.are_derated(steps, merged.steps, deratings)
-  }
-}
-
-fn deratings_of(edit tx: Tx, at_site: sql.Rows<Deratings>, model: Name) -> List<Derating> {
-  claim if succeeds { Tx.all<Derating> returned result }
-
-  tx.all<Derating>("""
-    select earlier, percent, at_most from {at_site} where models is null or {model} = any(models)
-    """)
-}
-
-// ## Searches
-
-data ModelStep is Row { model: Name, margin: Margin, step: Step }
-
-// Loads what's needed to show these tables, each of which is a model and maybe a site.
-pub fn sources_of(edit tx: Tx, person: Person, wanted: [(Name, Name?)]) -> Sources {
-  claim if succeeds {
-    any access.managed_among(_, _, _) returned managed { result.managed == managed }
-  }
-
-  Sources {
-    managed: access.managed_among(edit tx, person, wanted.filter_map(((_, site)) => site)),
-    bases: base_tables(edit tx, wanted.map(((model, _)) => model)),
-    overrides: overrides_of(edit tx, person, wanted),
-    deratings: deratings_covering(edit tx, person, wanted),
-  }
-}
-
-fn base_tables(edit tx: Tx, models: [Name]) -> Map<Name, Table> {
-  rows = tx.all<ModelStep>("""
-    select * from {access.base_tables()} join {access.base_steps()} using (model)
-    where model = any({models}) order by trip
-    """)
-  var bases = Map<Name, Table>()
-  for model, of_model in rows.group_by(row => row.model) {
-    bases[model] = stored_table(model, of_model[0].margin, of_model.map(row => row.step))
-  }
-
-  bases
-}
-
-fn overrides_of(
-  edit tx: Tx,
-  person: Person,
-  wanted: [(Name, Name?)],
-) -> Map<(Name, Name), Override> {
-  ids = wanted.filter_map(((model, site)) => site.map(name => site_table_id(model, name)))
-  changes = access.visible_changes(person).where("{site_table_id_sql} = any({ids})")
-  var overrides = Map<(Name, Name), Override>()
-  for row in tx.all<ChangedStep>("select * from {changes}") {
-    overrides.get_or_insert((row.model, row.site), Map()).put(row.name, row.change)
-  }
-
-  overrides
-}
-
-data Covering is Row { model: Name, site: Name, derating: Derating }
-
-// This reads the deratings themselves, and not the summary of them that the search went by.
-fn deratings_covering(
-  edit tx: Tx,
-  person: Person,
-  wanted: [(Name, Name?)],
-) -> Map<(Name, Name), List<Derating>> {
-  at_sites = Set.of(wanted.filter_map(((model, site)) => site.map(name => (model, name)))).keys()
-  (models, sites) = (at_sites.map(((model, _)) => model), at_sites.map(((_, site)) => site))
-  rows = tx.all<Covering>("""
-    select model, site, earlier, percent, at_most
-    from unnest({models}::text[], {sites}::text[]) as wanted (model, site)
-    join {access.visible_deratings(person)} using (site)
-    where models is null or model = any(models)
-    """)
-  var covering = Map<(Name, Name), List<Derating>>()
-  for row in rows {
-    covering.get_or_insert((row.model, row.site), []).push(row.derating)
-  }
-
-  covering
-}
-
-// Only another program's writes can cause this. A machine is better off with no answer than with a
-// table that breaks the rules.
-fn damaged(model: Name) -> error.Error {
-  error.other("the stored rows of model {model} break the throttling rules")
 }

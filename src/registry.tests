@@ -3,6 +3,7 @@ import tasks
 import server/scenarios
 import ./samples { critical, hot, warm }
 import ./scenes { Fleet, log_in, steps_in, with_fleet, with_server }
+import ./throttle { Step }
 
 with scenarios
 

@@ -14,7 +14,7 @@ import server/slots
 import server/verbs { Verbs }
 import ./access { Person }
 import ./mentions
-import ./registry
+import ./page_sources
 import ./search_rows { TableRow }
 import ./shown { FoundStep }
 import ./table_routes { TableView }
@@ -175,7 +175,7 @@ fn find_steps(
   wanted: PageRequest,
 ) -> Results<FoundStep> {
   claim if succeeds {
-    any registry.sources_of(_, _, _) returned sources {
+    any page_sources.load(_, _, _) returned sources {
       every item in result.items { sources.may_show_step(item) }
     }
   }
@@ -185,7 +185,7 @@ fn find_steps(
   }
 
   page = read_page<FoundStep>(edit tx, queries, wanted)
-  sources = registry.sources_of(edit tx, person, page.items.map(found => (found.model, found.site)))
+  sources = page_sources.load(edit tx, person, page.items.map(found => (found.model, found.site)))
   if not sources.confirm(page.items) { fail unshowable() }
   page
 }
@@ -200,7 +200,7 @@ fn find_tables(
   wanted: PageRequest,
 ) -> Results<FoundTable> {
   claim if succeeds {
-    any registry.sources_of(_, _, _) returned sources {
+    any page_sources.load(_, _, _) returned sources {
       every item in result.items {
         view = item.view.value
         sources.may_show(view.model, view.site, view.margin, view.steps)
@@ -220,7 +220,7 @@ fn find_tables(
   }
 
   page = read_page<TableRow>(edit tx, queries, wanted)
-  sources = registry.sources_of(edit tx, person, page.items.map(found => (found.model, found.site)))
+  sources = page_sources.load(edit tx, person, page.items.map(found => (found.model, found.site)))
   var items = List<FoundTable>()
   for TableRow { model, site, derated, .. } in page.items {
     found = sources.table(model, site) else fail unshowable()

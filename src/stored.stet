@@ -1,4 +1,5 @@
 // Tables and overrides as the rows that are stored. Nothing here reads or saves anything.
+import error
 import sql { Row }
 import server/db_group
 import ./names { Name }
@@ -201,4 +202,18 @@ pub spec fn SiteRows.release_at(self, name: Str, row: StepRow) -> Int {
 
 pub spec fn SiteRows.ceiling_at(self, name: Str, row: StepRow) -> Int {
   @override.steps.get(name)?.ceiling else row.ceiling
+}
+
+// ## Rows that break the rules
+
+// Only another program's writes can cause this. A machine is better off with no answer than with a
+// table that breaks the rules.
+pub fn damaged(model: Name) -> error.Error {
+  error.other("the stored rows of model {model} break the throttling rules")
+}
+
+// Fails with 500 if what was read doesn't make a table.
+pub fn checked_table(model: Name, margin: Margin, take steps: List<Step>) -> Table {
+  if steps.is_empty() { fail damaged(model) }
+  Table(margin, steps) catch _ { fail damaged(model) }
 }

@@ -6,6 +6,7 @@ import server/http { Request, Response }
 import server/verbs { Verbs }
 import ./access { Operator, Owner, Person }
 import ./derating { DeratedStep, DeratedTable }
+import ./fetching
 import ./names { Name }
 import ./refusals
 import ./registry
@@ -55,7 +56,7 @@ fn show_base(_: Person, edit tx: Tx, model: Name) -> Response {
 }
 
 fn current_base(edit tx: Tx, model: Name) -> TableView? {
-  base = registry.base_table(edit tx, model) catch error.Error { status: 404, .. } { return none }
+  base = fetching.base_table(edit tx, model) catch error.Error { status: 404, .. } { return none }
   base_view(model, base)
 }
 
@@ -80,18 +81,18 @@ data OverrideView is Json { steps: Override }
 
 fn show_merged(operator: Operator, edit tx: Tx, model: Name) -> TableView {
   claim if succeeds {
-    any registry.merged_table(_, _, asked) returned merged {
-      asked == model and registry.is_derated_as_read(result.margin, result.steps, model, merged)
+    any fetching.merged_table(_, _, asked) returned merged {
+      asked == model and fetching.is_derated_as_read(result.margin, result.steps, model, merged)
     }
   }
 
-  merged = registry.merged_table(edit tx, operator.override_steps(), model)
+  merged = fetching.merged_table(edit tx, operator.override_steps(), model)
   derated_view(edit tx, operator, model, merged)
 }
 
 fn derated_view(edit tx: Tx, operator: Operator, model: Name, merged: Table) -> TableView {
   at_site = operator.deratings().read_only()
-  view(model, operator.site, registry.derated(edit tx, at_site, model, merged))
+  view(model, operator.site, fetching.derated(edit tx, at_site, model, merged))
 }
 
 fn show_override(operator: Operator, edit tx: Tx, model: Name) -> Response {
@@ -99,7 +100,7 @@ fn show_override(operator: Operator, edit tx: Tx, model: Name) -> Response {
 }
 
 fn current_override(edit tx: Tx, operator: Operator, model: Name) -> OverrideView? {
-  steps = registry.override(edit tx, operator.override_steps(), model)
+  steps = fetching.override(edit tx, operator.override_steps(), model)
   if steps.is_empty() { return none }
   OverrideView { steps }
 }
@@ -115,7 +116,7 @@ fn file_override(
     any registry.file_override(_, _, filed_for, filed) returned merged {
       filed_for == model
         and identical(filed, new.steps)
-        and registry.is_derated_as_read(result.margin, result.steps, model, merged)
+        and fetching.is_derated_as_read(result.margin, result.steps, model, merged)
     }
   }
 
@@ -140,7 +141,7 @@ fn drop_step(
     any registry.drop_step(_, _, dropped_from, dropped) returned merged {
       dropped_from == model
         and dropped == step
-        and registry.is_derated_as_read(result.margin, result.steps, model, merged)
+        and fetching.is_derated_as_read(result.margin, result.steps, model, merged)
     }
   }
 
