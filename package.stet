@@ -9,7 +9,8 @@ limits src/main.stet
   only src/access may use server/tables
   // A group's key can name any rows, so one file makes those, for callers that src/access admits.
   only src/registry may use db.unchecked
-  only src/registry may use src/access.Owner.steps_at_every_site
+  only src/publishing may use src/registry.save_base, src/access.Owner.steps_at_every_site
+  only src/overriding may use src/registry.change_site
   only src/access may use members_sql.member_names, api_keys_sql.device_key_rights
   only src/access may use api_keys_sql.list_device_keys, api_keys_sql.revoke_device_keys
   nobody may use other opt-outs

@@ -15,6 +15,7 @@ import ./agents
 import ./database
 import ./derating_routes
 import ./fleet
+import ./publishing
 import ./registry
 import ./saved_searches
 import ./search
@@ -39,7 +40,7 @@ claim never uses Db.write except [
   saved_searches.remove,
 ]
 
-claim never uses registry.save_base except [registry.publish]
+claim never uses registry.save_base except [publishing.publish]
 
 // A base table or an override is written only after its request's If-Match has been checked, in the
 // same transaction.

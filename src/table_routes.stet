@@ -8,8 +8,9 @@ import ./access { Operator, Owner, Person }
 import ./derating { DeratedStep, DeratedTable }
 import ./fetching
 import ./names { Name }
+import ./overriding
+import ./publishing
 import ./refusals
-import ./registry
 import ./tags
 import ./throttle { Margin, Override, Step, Table }
 
@@ -62,14 +63,14 @@ fn current_base(edit tx: Tx, model: Name) -> TableView? {
 
 fn publish(owner: Owner, edit tx: Tx, request: Request, new: NewTable) -> TableView {
   claim if succeeds {
-    any registry.publish(_, _, base) returned _ {
+    any publishing.publish(_, _, base) returned _ {
       base.margin == new.margin and base.steps == new.steps
     }
   }
 
   tags.require_match(request, () => current_base(edit tx, owner.model))
   base = Table(new.margin, new.steps) catch fault { fail refusals.of_fault(fault) }
-  registry.publish(edit tx, owner, base)
+  publishing.publish(edit tx, owner, base)
   base_view(owner.model, base)
 }
 
@@ -113,7 +114,7 @@ fn file_override(
   new: NewOverride,
 ) -> TableView {
   claim if succeeds {
-    any registry.file_override(_, _, filed_for, filed) returned merged {
+    any overriding.file_override(_, _, filed_for, filed) returned merged {
       filed_for == model
         and identical(filed, new.steps)
         and fetching.is_derated_as_read(result.margin, result.steps, model, merged)
@@ -121,13 +122,13 @@ fn file_override(
   }
 
   tags.require_match(request, () => current_override(edit tx, operator, model))
-  merged = registry.file_override(edit tx, operator, model, new.steps)
+  merged = overriding.file_override(edit tx, operator, model, new.steps)
   derated_view(edit tx, operator, model, merged)
 }
 
 fn withdraw_override(operator: Operator, edit tx: Tx, request: Request, model: Name) {
   tags.require_match(request, () => error.found(current_override(edit tx, operator, model)))
-  registry.withdraw_override(edit tx, operator, model)
+  overriding.withdraw_override(edit tx, operator, model)
 }
 
 fn drop_step(
@@ -138,7 +139,7 @@ fn drop_step(
   step: Name,
 ) -> TableView {
   claim if succeeds {
-    any registry.drop_step(_, _, dropped_from, dropped) returned merged {
+    any overriding.drop_step(_, _, dropped_from, dropped) returned merged {
       dropped_from == model
         and dropped == step
         and fetching.is_derated_as_read(result.margin, result.steps, model, merged)
@@ -151,6 +152,6 @@ fn drop_step(
     current
   })
 
-  merged = registry.drop_step(edit tx, operator, model, step)
+  merged = overriding.drop_step(edit tx, operator, model, step)
   derated_view(edit tx, operator, model, merged)
 }
