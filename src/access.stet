@@ -13,6 +13,7 @@ import server/verbs
 import ./database { accounts }
 import ./derating { Derating }
 import ./names { Name }
+import ./stored { ChangedStep }
 import ./throttle { Change }
 
 pub const admin_role = 1
@@ -167,8 +168,6 @@ OverrideSteps is tables.Shared { name = "override_step" }
 pub fn visible_overrides(person: Person) -> sql.Rows<Overrides> {
   at_managed_sites(Overrides.rows().read_only(), person)
 }
-
-pub data ChangedStep is sql.Row { model: Name, site: Name, name: Name, change: Change }
 
 // What each visible override changes. `Overrides` comes first so that its index by id can be used.
 pub fn visible_changes(person: Person) -> sql.Rows<ChangedStep> {

@@ -1,12 +1,12 @@
 // Reads one model's base table, a site's override of it, or the table that the site's machines use.
 import error
-import sql { Row }
+import sql
 import server/db { Tx }
 import ./access { Deratings, OverrideSteps }
 import ./derating { DeratedStep, DeratedTable, Derating }
 import ./names { Name }
-import ./stored { damaged }
-import ./throttle { Change, Margin, Override, Step, Table }
+import ./stored { ChangedStep, damaged }
+import ./throttle { Margin, Override, Step, Table }
 
 // Fails with 404 if the model has none.
 pub fn base_table(edit tx: Tx, model: Name) -> Table {
@@ -16,11 +16,9 @@ pub fn base_table(edit tx: Tx, model: Name) -> Table {
   stored.checked_table(model, margin, steps)
 }
 
-data NamedChange is Row { name: Name, change: Change }
-
 // `at_site` has one site's rows. The result is empty if it has no override for the model.
 pub fn override(edit tx: Tx, at_site: sql.Rows<OverrideSteps>, model: Name) -> Override {
-  rows = tx.all<NamedChange>("select * from {at_site} where model = {model} order by name")
+  rows = tx.all<ChangedStep>("select * from {at_site} where model = {model} order by name")
   Map.of(rows, row => (row.name, row.change))
 }
 

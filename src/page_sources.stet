@@ -2,11 +2,11 @@
 // src/search_rows.stet, so that a mistake there isn't made here too.
 import sql { Row }
 import server/db { Tx }
-import ./access { ChangedStep, Person }
+import ./access { Person }
 import ./derating { Derating }
 import ./names { Name, site_table_id, site_table_id_sql }
 import ./shown { Sources }
-import ./stored
+import ./stored { ChangedStep }
 import ./throttle { Margin, Override, Step, Table }
 
 data ModelStep is Row { model: Name, margin: Margin, step: Step }

@@ -5,7 +5,7 @@ import ./access { Owner, Person }
 import ./names { Name }
 import ./refusals
 import ./registry { save_base }
-import ./stored { SiteChange }
+import ./stored { ChangedStep }
 import ./throttle { Misfit, Override, Table }
 
 // Replaces the model's base table. Fails with 409 if a site's override doesn't fit the new one, and
@@ -82,11 +82,11 @@ fn overrides_at(edit tx: Tx, owner: Owner, sites: [Name]) -> Map<Name, Override>
   }
 
   claim if succeeds {
-    any Tx.all<SiteChange>(_, _) returned rows { stored.is_grouped(rows, result) }
+    any Tx.all<ChangedStep>(_, _) returned rows { stored.is_grouped(rows, result) }
   }
 
   steps = owner.steps_at_every_site().where("site = any({sites})")
-  by_site = stored.group_by_site(tx.all<SiteChange>("select * from {steps} order by site, name"))
+  by_site = stored.group_by_site(tx.all<ChangedStep>("select * from {steps} order by site, name"))
   if not sites.all(site => by_site.has(site)) { panic("a listed override wasn't read") }
   by_site
 }

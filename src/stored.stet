@@ -140,10 +140,11 @@ pub spec fn OverrideRows.have_steps_of(self, override: Override) -> Bool {
     }
 }
 
-// One step of one of a model's overrides.
-pub data SiteChange is Row { site: Name, name: Name, change: Change }
+// One step of an override.
+pub data ChangedStep is Row { model: Name, site: Name, name: Name, change: Change }
 
-pub fn group_by_site(rows: [SiteChange]) -> Map<Name, Override> {
+// The rows have to be of one model.
+pub fn group_by_site(rows: [ChangedStep]) -> Map<Name, Override> {
   claim is_grouped(rows, result)
 
   var by_site = Map<Name, Override>()
@@ -157,7 +158,7 @@ pub fn group_by_site(rows: [SiteChange]) -> Map<Name, Override> {
 }
 
 // Whether no row is left out, and each change is a row's. A site has only one row for a step.
-pub spec fn is_grouped(rows: [SiteChange], by_site: Map<Name, Override>) -> Bool {
+pub spec fn is_grouped(rows: [ChangedStep], by_site: Map<Name, Override>) -> Bool {
   (every row in rows {
     by_site.get(row.site) is some(override) and override.has(row.name)
   })
