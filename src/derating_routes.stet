@@ -106,6 +106,6 @@ fn require_registered(edit tx: Tx, models: [Name]) {
 fn lift(operator: Operator, edit tx: Tx, request: Request, name: Name) {
   claim if succeeds { tags.require_match returned _ }
 
-  tags.require_match(request, () => error.found(current(edit tx, operator, name)))
+  tags.require_match_to_delete(request, () => current(edit tx, operator, name))
   tx.must_change("delete from {operator.deratings()} where name = {name}")
 }

@@ -8,17 +8,17 @@ import ./names { Name }
 import ./stored { ChangedStep, damaged }
 import ./throttle { Margin, Override, Step, Table }
 
-// Fails with 404 if the model has none.
-pub fn base_table(edit tx: Tx, model: Name) -> Table {
-  margin =
-    error.found(tx.one<Margin>("select margin from {access.base_tables()} where model = {model}"))
+// Returns none if the model has none.
+pub fn base_table(edit tx: Tx, model: Name) -> Table? {
+  margin = try tx.one<Margin>("select margin from {access.base_tables()} where model = {model}")
   steps = tx.all<Step>("select * from {access.base_steps()} where model = {model} order by trip")
   stored.checked_table(model, margin, steps)
 }
 
-// `at_site` has one site's rows. The result is empty if it has no override for the model.
-pub fn override(edit tx: Tx, at_site: sql.Rows<OverrideSteps>, model: Name) -> Override {
+// `at_site` has one site's rows. Returns none if it has no override for the model.
+pub fn override(edit tx: Tx, at_site: sql.Rows<OverrideSteps>, model: Name) -> Override? {
   rows = tx.all<ChangedStep>("select * from {at_site} where model = {model} order by name")
+  if rows.is_empty() { return none }
   Map.of(rows, row => (row.name, row.change))
 }
 
@@ -27,15 +27,15 @@ pub fn merged_table(edit tx: Tx, at_site: sql.Rows<OverrideSteps>, model: Name) 
   claim before base_table(_, asked) { asked == model }
   claim before override(_, _, asked) { asked == model }
   claim if succeeds {
-    any base_table(_, _) returned base {
-      any override(_, _, _) returned changes {
-        result.margin == base.margin and result.steps == throttle.overlaid(base, changes)
+    any base_table(_, _) returned found {
+      found is some(base) and any override(_, _, _) returned filed {
+        result.margin == base.margin and result.steps == throttle.overlaid(base, filed else Map())
       }
     }
   }
 
-  base = base_table(edit tx, model)
-  changes = override(edit tx, at_site, model)
+  base = error.found(base_table(edit tx, model))
+  changes = override(edit tx, at_site, model) else Map()
   throttle.merge(base, changes) catch _ { fail damaged(model) }
 }
 

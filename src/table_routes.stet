@@ -57,8 +57,7 @@ fn show_base(_: Person, edit tx: Tx, model: Name) -> Response {
 }
 
 fn current_base(edit tx: Tx, model: Name) -> TableView? {
-  base = fetching.base_table(edit tx, model) catch error.Error { status: 404, .. } { return none }
-  base_view(model, base)
+  base_view(model, try fetching.base_table(edit tx, model))
 }
 
 fn publish(owner: Owner, edit tx: Tx, request: Request, new: NewTable) -> TableView {
@@ -101,9 +100,7 @@ fn show_override(operator: Operator, edit tx: Tx, model: Name) -> Response {
 }
 
 fn current_override(edit tx: Tx, operator: Operator, model: Name) -> OverrideView? {
-  steps = fetching.override(edit tx, operator.override_steps(), model)
-  if steps.is_empty() { return none }
-  OverrideView { steps }
+  OverrideView { steps: try fetching.override(edit tx, operator.override_steps(), model) }
 }
 
 fn file_override(
@@ -127,7 +124,7 @@ fn file_override(
 }
 
 fn withdraw_override(operator: Operator, edit tx: Tx, request: Request, model: Name) {
-  tags.require_match(request, () => error.found(current_override(edit tx, operator, model)))
+  tags.require_match_to_delete(request, () => current_override(edit tx, operator, model))
   overriding.withdraw_override(edit tx, operator, model)
 }
 
@@ -146,10 +143,10 @@ fn drop_step(
     }
   }
 
-  tags.require_match(request, () => {
-    current = error.found(current_override(edit tx, operator, model))
-    if not current.steps.has(step) { fail error.not_found() }
-    current
+  tags.require_match_to_delete(request, () => {
+    // A step goes by the tag of the override that names it.
+    current = try current_override(edit tx, operator, model)
+    if current.steps.has(step) { current } else { none }
   })
 
   merged = overriding.drop_step(edit tx, operator, model, step)

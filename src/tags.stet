@@ -23,4 +23,10 @@ pub fn require_match<T: Json>(request: Request, current: fn() -> T? fails error.
   }
 }
 
+// Like `require_match`, but deleting something that isn't there gets 404 and not 412. Nothing is
+// read unless there's an If-Match, so the deletion still needs a 404 of its own.
+pub fn require_match_to_delete<T: Json>(request: Request, current: fn() -> T? fails error.Error) {
+  require_match(request, () => error.found(current()))
+}
+
 fn version_of(body: Str) -> Version { Version { tag: codec.hex(sha256.sha256(body)[..16]) } }
