@@ -11,10 +11,8 @@ import server/members_sql
 import server/tables
 import server/verbs
 import ./database { accounts }
-import ./derating { Derating }
 import ./names { Name }
 import ./stored { ChangedStep }
-import ./throttle { Change }
 
 pub const admin_role = 1
 
@@ -183,7 +181,7 @@ pub fn Agent.override_steps(self) -> sql.Rows<OverrideSteps> {
 }
 
 // Every site's, whoever manages it, since a new base table has to fit them all. The owner mustn't
-// be shown these, so package.stet lets only src/registry call this.
+// be shown these, so package.stet lets only src/publishing call this.
 pub fn Owner.steps_at_every_site(self) -> sql.Rows<OverrideSteps> {
   OverrideSteps.rows().read_only().where("model = {@model}")
 }
@@ -217,39 +215,38 @@ pub fn visible_derated_models(person: Person) -> sql.Rows<DeratedModels> {
 // Only `visible_overrides` and `visible_derated_models` give out the rows that these functions
 // take, so a caller gets the steps of just the tables that they may see.
 
-data SiteTable is sql.Row { model: Name, site: Name, strictest: Derating }
-
-// A base step, beside what one site's override and deratings do to it.
 pub data SiteStep is sql.Row {
-  table: SiteTable,
+  model: Name,
+  site: Name,
   margin: Int,
   name: Name,
-  base_trip: Int,
-  base_release: Int,
-  base_ceiling: Int,
+  trip: Int,
+  release: Int,
+  ceiling: Int,
   overridden: Bool,
-  change: Change,
 }
 
-pub fn steps_of_overrides(overrides: sql.Rows<Overrides>) -> sql.Rows<SiteStep> {
-  steps_of("""
-    select model, site, null::integer as earlier, null::integer as percent, null::integer as at_most
-    from {overrides}
-    """)
+pub fn steps_of_overrides(
+  overrides: sql.Rows<Overrides>,
+  values: sql.Fragment<Overrides>,
+) -> sql.Rows<SiteStep> {
+  steps_of(overrides, values)
 }
 
-pub fn steps_of_derated_models(derated: sql.Rows<DeratedModels>) -> sql.Rows<SiteStep> {
-  steps_of("select model, site, earlier, percent, at_most from {derated}")
+pub fn steps_of_derated_models(
+  derated: sql.Rows<DeratedModels>,
+  values: sql.Fragment<DeratedModels>,
+) -> sql.Rows<SiteStep> {
+  steps_of(derated, values)
 }
 
-// The join is made here because its last table has every site's rows. Testing the site on that side
-// too made Postgres choose plans that were dozens of times slower.
-fn steps_of(site_tables: sql.Rows<SiteTable>) -> sql.Rows<SiteStep> {
+// `values` selects a trip, a release and a ceiling from the joined row. The join is made here
+// because its last table has every site's rows. Testing the site on that side too made Postgres
+// choose plans that were dozens of times slower. This is private, or made-up rows could name any
+// site.
+fn steps_of<T: sql.Named>(site_tables: sql.Rows<T>, values: sql.Fragment<T>) -> sql.Rows<SiteStep> {
   """
-    select model, site, earlier, percent, at_most, margin, name,
-      base_step.trip as base_trip, base_step.release as base_release, base_step.ceiling as base_ceiling,
-      override_step.name is not null as overridden,
-      override_step.trip, override_step.release, override_step.ceiling
+    select model, site, margin, name, {values}, override_step.name is not null as overridden
     from {site_tables}
     join {base_tables()} using (model)
     join {base_steps()} using (model)

@@ -2,10 +2,9 @@
 // can filter and sort them. src/access.stet has left out hidden overrides and deratings, so no
 // filter, order or count can reach one. src/shown.stet checks each page without using any of this.
 import filters
-import sql { Row }
+import sql { Row, Sql }
 import server/db_query { FieldOf, column }
-import ./access { Overrides, Person, SiteStep }
-import ./derating { Derating }
+import ./access { DeratedModels, Overrides, Person }
 import ./names { Name, site_table_id_sql }
 import ./shown { FoundStep }
 
@@ -28,19 +27,17 @@ pub fn tables(person: Person) -> sql.Rows<TableRow> {
 }
 
 // The steps of those tables.
-pub fn steps(person: Person) -> sql.Rows<FoundStep> {
-  overridden = merge(access.steps_of_overrides(only_overridden(person)))
-  derated = derate(merge(access.steps_of_derated_models(access.visible_derated_models(person))))
+fn steps(person: Person) -> sql.Rows<FoundStep> {
   """
     select model as table_id, model, null as site, margin, name, trip, release, ceiling,
       false as overridden, false as derated
     from {access.base_tables()} join {access.base_steps()} using (model)
     union all
     select {site_table_id_sql}, model, site, margin, name, trip, release, ceiling, overridden, false
-    from {overridden}
+    from {access.steps_of_overrides(only_overridden(person), merged_values())}
     union all
     select {site_table_id_sql}, model, site, margin, name, trip, release, ceiling, overridden, true
-    from {derated}
+    from {access.steps_of_derated_models(access.visible_derated_models(person), derated_values())}
     """
 }
 
@@ -53,38 +50,26 @@ fn only_overridden(person: Person) -> sql.Rows<Overrides> {
     """)
 }
 
-// A step of a site's table, as far as it has been worked out.
-data WorkedStep is Row {
-  model: Name,
-  site: Name,
-  strictest: Derating,
-  margin: Int,
-  overridden: Bool,
-  name: Name,
-  trip: Int,
-  release: Int,
-  ceiling: Int,
+// ## A step's values
+// These have to agree with `throttle.merge` and `derating.derate`. They're fragments because a
+// subquery for each stage made small searches take up to twice as long.
+
+const merged_trip: Sql = "coalesce(override_step.trip, base_step.trip)"
+const merged_release: Sql = "coalesce(override_step.release, base_step.release)"
+const merged_ceiling: Sql = "coalesce(override_step.ceiling, base_step.ceiling)"
+
+fn merged_values() -> sql.Fragment<Overrides> {
+  "{merged_trip} as trip, {merged_release} as release, {merged_ceiling} as ceiling"
 }
 
-// This has to agree with `throttle.merge`.
-fn merge(site_steps: sql.Rows<SiteStep>) -> sql.Rows<WorkedStep> {
+// `least` skips a null.
+fn derated_values() -> sql.Fragment<DeratedModels> {
   """
-    select model, site, earlier, percent, at_most, margin, overridden, name,
-      coalesce(trip, base_trip) as trip,
-      coalesce(release, base_release) as release,
-      coalesce(ceiling, base_ceiling) as ceiling
-    from {site_steps}
-    """
-}
-
-// This has to agree with `derating.derate`. `least` skips a null.
-fn derate(merged: sql.Rows<WorkedStep>) -> sql.Rows<WorkedStep> {
-  """
-    select model, site, earlier, percent, at_most, margin, overridden, name,
-      trip - coalesce(earlier, 0) as trip,
-      release - coalesce(earlier, 0) as release,
-      least(at_most, greatest(1, ceiling::bigint * coalesce(percent, 100) / 100))::integer as ceiling
-    from {merged}
+    {merged_trip} - coalesce(earlier, 0) as trip,
+    {merged_release} - coalesce(earlier, 0) as release,
+    least(at_most, greatest(1,
+      {merged_ceiling}::bigint * coalesce(percent, 100) / 100
+    ))::integer as ceiling
     """
 }
 
