@@ -1,44 +1,82 @@
 # Throttle Table Registry
 
-An HTTP service on Postgres that keeps a fleet's clock-throttling tables. Owners publish a base table for
-each hardware model, operators override some of its steps or derate their whole sites, and machine agents
-fetch the result. A change that would break a table is refused. Temperatures are whole tenths of a degree
-Celsius, and ceilings are whole megahertz. NOTES.md has the rules, and what was decided where SPEC.md is
-silent.
+This HTTP service tells a fleet's machines how far to slow their clocks as they get hot. It keeps a throttling
+table for each hardware model, lets each site adjust that for its own cooling, and refuses any change that
+would let a hotter machine run faster. Its data is in Postgres.
 
-## Running it
+## What it keeps
 
-Postgres 14 or later has to be installed. This builds the server and runs it at http://127.0.0.1:8080, on
-a development database:
+A **table** is a list of **steps**, from coolest to hottest. Each step has a name and three numbers. A machine
+that warms to the step's **trip** temperature holds its clock to the step's **ceiling**, until it has cooled to
+the **release** temperature. The table's **margin** is the least that a release has to sit below its trip, so
+that a machine doesn't keep switching back and forth. Temperatures are whole tenths of a degree Celsius, so 700
+is 70 °C, and ceilings are whole megahertz.
 
-    ADMIN_NAME=admin ADMIN_PASSWORD=choose-a-long-secret stet run
+A model's **owners** publish its **base table**. A site's **operators** can adjust that in two ways. An
+**override** replaces some values in the steps that it names, for one model. A **derating** makes every step
+trip earlier or lowers every ceiling, for all of the site's models or for some of them. The **agent** on each
+machine fetches its site's table, which is the base table merged with the override, and then derated.
 
-In production, set `DATABASE_URL`, and `HOST`, `PORT` and `HOSTS` (the names that it answers to). Tokens
-travel in the clear, so put it behind TLS. Any number of copies can share a database. A build from before
-deratings ignores them, so upgrade every copy before anyone files one. The same goes for `If-Match`.
+In every table, trips strictly increase, the ceiling never rises, and each release keeps the margin. NOTES.md
+has all the rules that must always hold, and the smaller ones that this page leaves out.
+
+## Trying it
+
+Stet and Postgres 14 or later have to be installed. This builds the server, which can take a few minutes,
+and runs it at http://127.0.0.1:8080 on a development database:
+
+```sh
+ADMIN_NAME=admin ADMIN_PASSWORD=choose-a-long-secret stet run
+```
+
+Once it's listening, run this in another shell. It needs Python 3, and curl 7.82 or later.
+
+```sh
+api=http://127.0.0.1:8080
+field() { python3 -c "import json, sys; print(json.load(sys.stdin)['$1'])"; }
+token=$(curl -s $api/login --json '{"name": "admin", "password": "choose-a-long-secret"}' | field token)
+call() { curl -s -w '\n' -H "Authorization: Bearer $token" -X "$@"; }
+
+# Add a model and a site, and publish a base table.
+call PUT $api/models/x1
+call PUT $api/sites/oslo
+call PUT $api/models/x1/table --json '{"margin": 50, "steps": [
+  {"name": "warm", "trip": 700, "release": 650, "ceiling": 3000},
+  {"name": "hot", "trip": 850, "release": 800, "ceiling": 2000}]}'
+
+# At Oslo, hold the hot step to 1,500 MHz. Then trip 5 degrees earlier, and cut each ceiling to 90%.
+call PUT $api/sites/oslo/overrides/x1 --json '{"steps": {"hot": {"ceiling": 1500}}}'
+call PUT $api/sites/oslo/deratings/room --json '{"earlier": 50, "percent": 90}'
+
+# Make a key for the agents at Oslo, and fetch the table as one of them.
+key=$(call POST $api/sites/oslo/keys --json '{"label": "rack 1", "password": "choose-a-long-secret"}' | field key)
+curl -s -w '\n' -H "Authorization: Bearer $key" $api/agent/tables/x1
+```
+
+The last command prints the table that the agent gets, on one line:
+
+```json
+{"model":"x1","site":"oslo","margin":50,"steps":[
+  {"name":"warm","trip":650,"release":600,"ceiling":2700},
+  {"name":"hot","trip":800,"release":750,"ceiling":1350}]}
+```
+
+The first call below would let `hot` run faster than `warm`, so it gets a 422 that names both steps. The second
+searches for ceilings under 2,500 MHz, and finds `hot` in the base table and at Oslo.
+
+```sh
+call PUT $api/sites/oslo/overrides/x1 --json '{"steps": {"hot": {"ceiling": 3100}}}'
+call GET "$api/steps?filter=ceiling%3C2500&sort=-ceiling"
+```
+
+## Running it in production
+
+Set `DATABASE_URL`, `HOST`, `PORT` and `HOSTS`, which lists the names that the server answers to. Tokens travel
+in the clear, so put it behind TLS. Any number of copies can share a database. A build from before deratings
+ignores them, so upgrade every copy before anyone files one. The same goes for `If-Match`.
 
 Restoring a backup of the database brings back any agents' keys that were revoked after it was made, so revoke
 those again.
-
-In another shell, log in, publish a table, override it, derate it and fetch it as an agent:
-
-    api=http://127.0.0.1:8080
-    field() { python3 -c "import json, sys; print(json.load(sys.stdin)['$1'])"; }
-    token=$(curl -s $api/login --json '{"name": "admin", "password": "choose-a-long-secret"}' | field token)
-    call() { curl -s -w '\n' -H "Authorization: Bearer $token" -X "$1" "$api$2" ${3:+--json "$3"}; }
-
-    call PUT /models/x1
-    call PUT /sites/oslo
-    call PUT /models/x1/table '{"margin": 50, "steps": [
-      {"name": "warm", "trip": 700, "release": 650, "ceiling": 3000},
-      {"name": "hot", "trip": 850, "release": 800, "ceiling": 2000}]}'
-    call PUT /sites/oslo/overrides/x1 '{"steps": {"hot": {"ceiling": 1500}}}'
-    call PUT /sites/oslo/overrides/x1 '{"steps": {"hot": {"ceiling": 3100}}}'  # 422, with "step": "hot"
-    call PUT /sites/oslo/deratings/room '{"earlier": 50, "percent": 90}'
-    call GET '/steps?filter=ceiling%3C2500&sort=-ceiling'
-
-    key=$(call POST /sites/oslo/keys '{"label": "rack 1", "password": "choose-a-long-secret"}' | field key)
-    curl -si -H "Authorization: Bearer $key" $api/agent/tables/x1
 
 ### Removing an admin
 
@@ -79,6 +117,12 @@ The admin counts as an owner of every model and an operator of every site.
 | | `PUT /models/:model`, `PUT /sites/:site` | Adds a model or a site |
 | | `PUT`, `DELETE /models/:model/owners/:user` and `/sites/:site/operators/:user` | Says who owns or manages it |
 
+The lists of models, sites, users, deratings and saved searches come in pages. Each takes `limit` (up to 100) and
+`after`, and returns `items` and, if there are more, the `next` to pass as `after`. Unlike a search, they have
+no `total`. A site's keys are listed all at once.
+
+### When a change is refused
+
 A table or an override that breaks a rule gets 422. The reply has the offending `step`, the `neighbor` that
 it clashes with if there is one, and a `code`: `ceiling_rises`, `trip_out_of_order`, `release_too_close`,
 `unknown_step` or `repeated_step`. A base table that an existing override wouldn't fit gets 409
@@ -93,6 +137,8 @@ sites that they don't manage**, and you should make someone an owner only if the
 - Where several sites override a step, the owner finds the tightest value on each side. That can show that
   there's more than one override. They aren't told whose it is, but may well guess.
 - A try that fits is really published, and reaches the fleet's machines. A refused one changes nothing.
+
+### Dropping a step
 
 A step that's dropped from an override follows the base table again, and the other steps stay as they were
 filed. Dropping the last one withdraws the override. A step that the override doesn't name gets 404. If the
@@ -130,9 +176,9 @@ Any other body gets 400. A model that isn't registered gets 422 `unknown_model`,
 A search covers every base table, whose `site` is null, and each table that one of your sites overrides or
 derates, with its derated values. A site that does neither uses the base table, and has no result of its own.
 `derated` is true if a derating covers the table, even if no value changed.
+
 A search takes `filter`, `sort`, `limit` (up to 100) and `after`. It returns `items`, the `total` on all
-pages and, if there are more, the `next` to pass as `after`. Other lists, apart from keys, are paged in
-the same way.
+pages and, if there are more, the `next` to pass as `after`.
 
 | | Fields | A filter | An order |
 |-|-|-|-|
@@ -152,10 +198,11 @@ A search may mention `steps` six times, between its filter and its order, but ne
 can't compare two steps of a table, as `steps.any(^steps.any(…))` or `steps.trip < steps.release` would. A
 search that's over these limits gets 400, whether it's run or saved.
 
+## How long things take
+
 These are the times with 1,000 derated sites and 40 models of eight steps, which make 40,040 tables and
 320,320 steps. They're for a page of 100 with its total, on four cores that also ran Postgres 15, both just
-after loading and once it had gathered its statistics. `SITES=1000 stet test --scripts` has
-test/derated_fleet.py run such searches.
+after loading and once it had gathered its statistics.
 
 | Search | The admin, who sees every site | An operator of 500 | An operator of one |
 |-|-|-|-|
@@ -169,79 +216,137 @@ test/derated_fleet.py run such searches.
 A search reads a summary of each site's deratings, which the database keeps up to date, so it takes as long
 with 100 deratings at a site as with one.
 
-## What's proved, and what isn't
+The next times are for the largest table, whose 100 steps are all overridden at each of 1,000 sites.
 
-The proofs cover what's worked out between reading the database and saving to it. That the right rows are
-read, all of them reach the proved code, and its answer is then saved, is only tested.
+| Job | Time |
+|-|-|
+| An agent's fetch | 10 ms |
+| An agent's fetch, while an owner keeps 16 publishes going | Up to 5 s |
+| Publishing | 0.4 s |
+| A search of every step | 0.3 to 2 s |
+| A search that mentions `steps` six times | 1 to 2 s, or 9 s with 480 `like` conditions |
+| Checking a page of steps before it's sent | About 5 ms, or 0.1 s for the largest page |
 
-**Proved of tables,** for every input (src/throttle.stet):
-- Every table that's built, merged or sent has a step. Its trips strictly increase, the ceiling never
-  rises, and each release is at least the margin below its trip. So of two temperatures that have each
-  tripped a step, the hotter never gets the higher ceiling.
-- A merge takes the values that the override gives, and leaves every other value and step as it was.
-- Building or merging refuses only a table that would break those rules, or that repeats a step's name or
-  overrides a step that isn't there. A refused merge names a step that's in the override and really has
-  that problem. Putting that in the 422 is only tested.
-- Neither building nor merging can crash.
+test/derated_fleet.py and test/largest.py load these two fleets, with fewer sites, and time such calls. For the
+full size, run `SITES=1000 stet test --scripts --script-env SITES`.
 
-**Proved of deratings,** for every table and any number of them (src/derating.stet):
-- They never raise a trip, a release or a ceiling, and the derated table keeps the rules above. So a
-  temperature that would have tripped a step still trips it, and gets no higher a clock.
-- Each value is the lowest that any one of them gives, so they don't add up. The margin and the steps' names
-  and order stay. With none, the table is unchanged.
-- Working that out can't fail or crash. Finding the deratings that cover a model is only tested.
+## What's proved, and what's only tested
 
-**Proved of changes** (mostly in src/registry.stet and src/stored.stet), once the request has been read, its
-caller let in and any `If-Match` met:
-- The override that's saved is exactly the one that was sent and merged, with nothing left of the last one.
-  It's accepted if it fits the base table, and only then.
-- Dropping a step takes out that step and leaves the override's others exactly as they were. The override
-  is withdrawn just when no step is left, and the reply is the merge of what's saved, after the deratings.
-  A drop is accepted if the override names the step and the rest fits the base table, and only then.
-- No change to an override alters the base table, or leaves the site with an override that breaks a rule.
-- Only the functions that src/main.stet lists write to the database, apart from the library's own, such as
-  for accounts and keys.
-- The base table that's saved is exactly the one that was sent and checked. It's accepted only if each
-  override that the database lists for the model fits it, and gets `breaks_override` only if one doesn't.
-  It's written before that check, and undoing the write after a refusal is only tested.
-- That 409 reads the same whichever unmanaged sites are in the way, and whatever is wrong at each. Whether
-  it comes at all isn't hidden, and **gives away those overrides' values** (see above).
+`stet prove` checks the proofs, which hold for every input. `stet test --scripts` runs the tests in src/ and the
+Python scripts in test/. The numbers below are those of the rules in NOTES.md.
 
-It's also proved that no change to a base table, an override or a derating succeeds without passing the check
-of `If-Match`. That the check compares the right tags is only tested.
+The proofs cover what's worked out between reading the database and saving to it, once the request has been
+read, its caller let in and any `If-Match` met. For every rule, it's only tested that the right rows are read,
+that all of them reach the proved code, and that its answer is then saved. For that, random_changes.tests
+compares a long run of random changes with a plain model of the spec.
 
-**Checked on every fetch and search,** by checks that are proved to be made. If one fails, as when another
-program has left rows that break a rule, the caller gets 500.
-- Each table that's fetched, or that a search shows, is merged and derated by the proved code, and so keeps
-  the rules. A fetch **can't notice a missing row**: if a step, an override or a derating is lost, the agent
-  can be sent a table without it.
-- Each step that a search shows has the values that the proved code gives it, and says truly whether it's
-  overridden or derated.
-- A search shows only base tables and the tables of your own sites, which a second query confirms. A fetch
-  has no such second check, so that it gets its own site's rows is only tested.
+### Every table is safe to use (rules 1 and 2)
 
-**Only tested:**
-- Which tables and steps a search matches, their order, the `total` and where the pages end. SQL works
-  those out, with its own merging and derating. src/access.stet gives it only the overrides and deratings of
-  the caller's sites, and tests compare each person's pages with a plain model, and outsiders' replies with
-  and without a hidden override or derating. How long a search or a publish takes isn't hidden.
-- That searches are quick. Drawn ones are timed on 1,000 sites, with true statistics and with misleading ones,
-  and compared with a plain model.
-- ETags and 412s, in a run of random changes, and that outsiders' replies don't depend on a tag. Changes with
-  the same tag are raced in simulation and through two real copies of the server.
-- `/healthz`, with a database that refuses connections, freezes or fails over, and among slow searches.
-- Saving and lifting deratings, their limits, and that a lifted one leaves nothing behind, in tables or in
-  searches. They're in the runs of random changes, and are raced against one another and against new models.
-- Who owns or manages what, who may call what, and agents' keys. The checks above trust the one rule for
-  who manages a site.
-- The statements that save and load tables, and that a refused change saves nothing. Runs of random changes
-  are compared with a plain model, and two changes are tried with simulated crashes and lost replies.
-- That an override and a base table which clash can't both be saved at once, in simulation and through two
-  real copies of the server.
-- That drops of different steps at once don't undo each other, in the same two ways. A drop is also raced
-  against a new override and a new base table, in simulation.
-- Size. With 100 steps overridden at each of 1,000 sites, a fetch took 10 ms, publishing 0.4 s, a search of
-  every step 0.3 to 2 s, and one that mentions `steps` six times 1 to 2 s, or 9 s with 480 `like` conditions.
-  Checking a page of steps adds about 5 ms, or 0.1 s for the largest page.
-- That one person's slow searches hold up neither anyone else's nor an agent. Two people's can take every
-  turn to search. With 1,000 sites, an owner who kept 16 publishes going delayed agents by up to 5 s.
+- **Proved** (throttle.stet): Every table that's built, merged or sent has a step. Its trips strictly increase,
+  the ceiling never rises, and each release is at least the margin below its trip. So of two temperatures that
+  have each tripped a step, the hotter never gets the higher ceiling. Neither building nor merging can crash.
+- **Checked on every fetch and search** (fetching.stet, shown.stet): Each table is merged and derated by the
+  proved code. Each step that a search shows has the values that this code gives it, and says truly whether it's
+  overridden or derated. It's proved that these checks are made. If one fails, as when another program has left
+  rows that break a rule, the caller gets 500 (damage.tests).
+- **Not checked:** A fetch can't notice a missing row. If a step, an override or a derating is lost from the
+  database, the agent can be sent a table without it.
+
+### An override changes only what it names (rule 3)
+
+- **Proved** (throttle.stet, overriding.stet, registry.stet):
+  - A merge takes the values that the override gives, and leaves every other value and step as it was.
+  - The override that's saved is exactly the one that was sent and merged, with nothing left of the last one.
+  - Dropping a step takes out that step and leaves the override's others exactly as they were. The override is
+    withdrawn just when no step is left, and the reply is the merge of what's saved, after the deratings.
+  - No change to an override alters the base table.
+- **Only tested** (overriding.tests, drops.tests): Other sites' tables stay as they were.
+
+### A change that would break a table is refused (rule 4)
+
+- **Proved** (throttle.stet, overriding.stet, publishing.stet, registry.stet):
+  - Building or merging refuses only a table that would break rule 1 or 2, or that repeats a step's name or
+    overrides a step that isn't there. A refused merge names a step that's in the override and really has that
+    problem.
+  - An override is accepted if it fits the base table, and only then. A drop is accepted if the override names
+    the step and the rest fits, and only then. Neither leaves the site with an override that breaks a rule.
+  - The base table that's saved is exactly the one that was sent and checked. It's accepted only if each
+    override that the database lists for the model fits it, and gets `breaks_override` only if one doesn't.
+  - Only the functions that main.stet lists write to the database, apart from the library's own, such as those
+    for accounts and keys.
+- **Only tested** (publishing.tests, overriding.tests, drops.tests, registry.tests, two_copies.py):
+  - The 422 has the name of the offending step.
+  - A refused change saves nothing. A base table is written before it's checked, so that write has to be undone.
+    It and an override are tried with simulated crashes and lost replies.
+  - An override and a base table that clash can't both be saved at once. They're raced in simulation and through
+    two real copies of the server. A drop is raced against each of them in simulation.
+
+### Other people's sites are hidden (rule 5)
+
+- **Proved** (refusals.stet): A base table's 409 reads the same whichever unmanaged sites are in the way, and
+  whatever is wrong at each. Whether it comes at all isn't hidden, and
+  [gives away those overrides' values](#when-a-change-is-refused).
+- **Checked on every search** (shown.stet): A page shows only base tables and the tables of your own sites, which
+  a second query confirms. It's proved that this check is made, but it trusts the rule for who manages a site.
+- **Only tested:**
+  - A search matches the right tables and steps, in the right order, with the right `total` and pages. SQL works
+    those out, with its own merging and derating (search_rows.stet), from the rows that access.stet gives it.
+    random_searches.tests compares each person's pages with the plain model.
+  - Outsiders get the same replies with and without a hidden override or derating (search.tests, access.tests).
+    The two `two_worlds` tests in access.tests make up their own requests, except for drops, of which they try
+    only a few hand-picked ones.
+  - An outsider's replies don't depend on the tag that they send (tags.tests).
+- **Not hidden:** How long a search or a publish takes can depend on other people's sites.
+
+### Only the right callers get in (rules 6 and 7)
+
+- **Only tested** (access.tests, fleet.tests, users.tests, agents.tests): Each route lets in just the callers that
+  it should, by who owns or manages what. An agent's key fetches its own site's tables until it's revoked. Unlike
+  a search, a fetch has no second check that its rows are the right site's.
+
+### A derating only slows machines down (rules 8 and 9)
+
+- **Proved** (derating.stet), for every table and any number of deratings:
+  - They never raise a trip, a release or a ceiling, and the derated table keeps rules 1 and 2. So a temperature
+    that would have tripped a step still trips it, and gets no higher a clock.
+  - Each value is the lowest that any one of them gives, so they don't add up. The margin and the steps' names
+    and order stay. With none, the table is unchanged. Working that out can't fail or crash.
+- **Only tested** (derating_routes.tests, search.tests, two_copies.py): The deratings that cover a model are found.
+  They're saved and lifted within their limits, have no say in whether a table is refused, and leave nothing
+  behind in tables or searches. They're also raced against one another and against new models.
+
+### Changes don't overwrite one another (rules 10 and 11)
+
+- **Proved** (main.stet, derating_routes.stet): No change to a base table, an override or a derating succeeds
+  without passing the check of `If-Match`.
+- **Only tested** (tags.tests, drops.tests, two_copies.py): That check compares the right tags, in a run of random
+  changes. Changes with the same tag are raced in simulation and through two real copies, and so are drops of
+  different steps.
+
+### The service keeps answering
+
+These are only tested:
+
+- Searches of 1,000 sites are quick, whether Postgres has true statistics, misleading ones or none
+  (searches_by_steps_are_quick.py, random_searches.py). The random ones are also compared with a plain model.
+- No search waits for Postgres to compile it (searches_skip_jit.py).
+- The largest table goes through each route that takes or shows one (largest.py).
+- One person's slow searches hold up neither anyone else's nor an agent (searches_take_turns.py). Two people's
+  can take every turn to search.
+- `/healthz` tells the truth when the database refuses connections, freezes or fails over, and among slow
+  searches (health.tests, health.py).
+
+## Finding your way in the code
+
+| Job | Modules in src/ |
+|-|-|
+| Starting up, and the database's tables | main, database |
+| Who may reach which rows | access |
+| The rules, which read and save nothing | throttle, derating, stored, shown, names |
+| Routes and their replies | users, fleet, table_routes, derating_routes, agents, search, saved_searches, tags, refusals |
+| Changing tables | publishing and overriding, which both save through registry |
+| Reading tables | fetching, and page_sources for the check of a search's page |
+| A search's SQL | search_rows, mentions |
+
+Each .tests file is named for its subject. They share the helpers in scenes.tests and samples.tests, and the random
+runs also use plain_model.tests and generators.tests. The scripts share harness.py and fleet.py.
