@@ -25,48 +25,60 @@
 
 ## Other rules
 
-- An override can't add or remove steps. It changes steps that the base table has.
-- An override may be less careful than the base table, with a later trip or a higher ceiling, as long as
-  the merged table keeps the rules.
-- Two steps may have the same ceiling.
-- An agent's key goes on working when the operator who made it leaves the site. If they kept a copy, they
-  can read that site's tables, later changes included, until it's revoked. The list of keys has each maker's
-  id, but only the admin can look that up, and only until the user is removed. So revoke their keys first.
-- A user who forgets their password has to be removed and added again.
-- There's no limit on publishing. Each publish that waits for its model's turn holds a connection to the
-  database, so an owner who keeps many going at once can delay agents' fetches by seconds.
-- Names of models, sites, steps, deratings, saved searches and added users are 1 to 64 lower-case letters,
-  digits, `-` or `_`. Any other gets 400 in a body, and 404 in a path.
+### Tables and overrides
+
 - A table has 1 to 100 steps. A temperature that's filed is from -2,731 to 100,000, a margin from 0 to
   100,000, and a ceiling from 1 to 1,000,000. Anything else gets 400. A derated temperature can go down to
   -3,731.
-- Steps are never reordered. An override that moves a trip past its neighbor's is refused.
-- An override can't change the margin, and lowering a trip doesn't lower its release.
-- Releases needn't increase from step to step.
-- A site has one override for each model, which has to name a step. A PUT replaces all of it, as it does a
-  base table.
-- A tag goes by contents alone. If something is changed and then changed back, its first tag is good again.
-- A change's 400 comes before its 412, and its 412 before a 409 or a 422. With `If-Match`, a PUT of an
-  override gets 412 and not 404 if the model has no base table.
-- A weak tag matches nothing, and nor does an empty `If-Match` or one of over 2 KB.
-- A base table that can't be read (500) has no tag, so the PUT that mends it has to go without `If-Match`.
+- Two steps may have the same ceiling, and releases needn't increase from step to step.
+- A site has one override for each model, which has to name a step. A PUT replaces all of it.
+- An override can't change the margin, or add, remove or reorder steps. Lowering a trip doesn't lower its release.
+- An override may be less careful than the base table, with a later trip or a higher ceiling, as long as
+  the merged table keeps the rules.
 - An override may name a step and give it no value. That step counts as overridden, and a base table can't
   leave it out until the site has dropped it.
 - Two overridden steps may each need the other, and can then only go together, by a PUT or by withdrawing.
+- Models, sites and base tables can't be removed.
+- There's no limit on publishing. Each publish that waits for its model's turn holds a connection to the
+  database, so an owner who keeps many going at once can delay agents' fetches.
+
+### Deratings
+
 - A PUT replaces all of a derating. A `null` in one gets 400, and its `models` read back in the order given.
 - A derating may name a registered model that has no base table yet.
-- A new derating at a full site gets its 400 or 422 before the 409.
-- If another program leaves a table with no steps, with a value out of range, or breaking rule 1 or 2,
-  fetching it gets 500, and so does a page of a search that would show it. A number that's out of range
-  has to be mended in the database, since publishing or withdrawing then gets 500 too.
-- If another program deletes all of an override's steps, the site's machines get the base table, with
-  any deratings. Unless it's derated, a page that would show that table gets 500 until the override is
-  withdrawn.
+
+### Requests
+
+- Names of models, sites, steps, deratings, saved searches and added users are 1 to 64 lower-case letters,
+  digits, `-` or `_`. Any other gets 400 in a body, and 404 in a path.
 - A site that you don't manage gets 404, as if it didn't exist.
-- Models, sites and base tables can't be removed, and the admin can't remove themselves.
+- A change that has several faults gets the first that applies of 400, 412, 422 and 409. With `If-Match`, a PUT
+  of an override gets 412 and not 404 if the model has no base table.
+- If something is changed and then changed back, its first tag is good again.
+- A weak tag matches nothing, and nor does an empty `If-Match` or one of over 2 KB.
+- A misspelled query parameter is ignored, so `?fliter=…` finds everything that you may see.
+- The `Idempotency-Key` header is ignored. Asking again for a key makes another.
+
+### Searches
+
 - Each copy of the server runs four searches at once, at most three of them for one person. One that has
   waited 20 s for its turn gets 429.
-- A saved search that's over the limits in README.md stays in its owner's list, and gets 400 when it's run.
-- A misspelled query parameter is ignored, so `?fliter=…` finds everything that you may see.
-- A user may save 1,000 searches, and a site may have 1,000 keys.
-- The `Idempotency-Key` header is ignored. Asking again for a key makes another.
+- A user may save 1,000 searches. One that's over the limits in README.md stays in its owner's list, and gets
+  400 when it's run.
+
+### Users and keys
+
+- A user who forgets their password has to be removed and added again.
+- A site may have 1,000 keys.
+- An agent's key goes on working when the operator who made it leaves the site. If they kept a copy, they
+  can read that site's tables, later changes included, until it's revoked. The list of keys has each maker's
+  id, but only the admin can look that up, and only until the user is removed. So revoke their keys first.
+
+### Rows that another program has damaged
+
+- If a table is left with no steps, with a value out of range, or breaking rule 1 or 2, fetching it gets 500, and
+  so does a page of a search that would show it. A number that's out of range has to be mended in the database,
+  since publishing or withdrawing then gets 500 too.
+- A base table that can't be read (500) has no tag, so the PUT that mends it has to go without `If-Match`.
+- If all of an override's steps are deleted, the site's machines get the base table, with any deratings. Unless
+  it's derated, a page that would show that table gets 500 until the override is withdrawn.
