@@ -1,12 +1,11 @@
 // These find each route by themselves, including any that's added later.
-import sim
 import server/access_test { Customer }
 import server/request_search
 import server/scenarios { TestClient }
 import server/test_db
 import server/two_worlds
 import ./samples { critical, hot, warm }
-import ./scenes { Fleet, agent_with, log_in, override, with_fleet, with_server }
+import ./scenes { Fleet, agent_with, log_in, override, with_server }
 
 with scenarios
 
@@ -81,7 +80,7 @@ fn try_drops(outsider: TestClient) {
   }
 }
 
-// A model's owner can tell, if it's in the way of their new base table. registry.tests shows what
+// A model's owner can tell, if it's in the way of their new base table. publishing.tests shows what
 // they can learn from that.
 test "another site's operator can't tell that an override exists" {
   set_time_limit(5m)

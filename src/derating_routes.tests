@@ -1,6 +1,6 @@
 import json
 import tasks
-import server/scenarios { Reply, TestClient, kill, start }
+import server/scenarios { Reply, kill, start }
 import ./samples { hot, warm }
 import ./scenes { Fleet, agent_with, derate, numbers_in, override, poll, publish, with_hot_room }
 import ./throttle { Step }

@@ -1,7 +1,7 @@
 // Dropping one step of an override.
 import tasks
 import server/scenarios { TestClient }
-import ./samples { critical, hot, warm }
+import ./samples { hot, warm }
 import ./scenes { Fleet, agent_with, numbers_in, override, poll, search }
 import ./throttle { Step }
 

@@ -1,7 +1,7 @@
 // Sends the server a long run of random changes, and compares it with the plain model.
 import json
 import random { Rng }
-import server/scenarios { TestClient }
+import server/scenarios
 import ./generators { random_derating, random_override, random_steps, shifted_override }
 import ./plain_model { Model }
 import ./samples { critical, hot, warm }
